@@ -1,0 +1,3 @@
+# Two Players, One Melody
+
+A full-screen terminal program for dividing a fast melody into two interlocking parts.

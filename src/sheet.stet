@@ -1,0 +1,64 @@
+// Draws the cycle like a page of music. Each system holds a whole number of beats, and the page
+// scrolls by systems to keep the cursor in view.
+import extra/tui { Frame, Style }
+import ./app { App }
+
+const pulses_per_beat = 4
+const label_width = 10
+const pulse_width = 4
+
+// The rows of a system, from its top.
+const ruler_row = 0
+const melody_row = 1
+const system_height = 3
+
+const muted = Style { dim: true }
+
+// A power of two, so that cycles of the usual lengths fill their systems.
+pub fn pulses_per_system(columns: Size) -> Size {
+  // One place is kept free for the end of the cycle.
+  room = (columns - label_width) / pulse_width - 1
+  var pulses = pulses_per_beat
+  while pulses * 2 <= room { pulses *= 2 }
+  pulses
+}
+
+// The pulses from `first` up to `end`, drawn from the row `top`.
+data System { first: Size, end: Size, top: Int }
+
+fn System.column(self, at: Size) -> Int { label_width + (at - @first) * pulse_width }
+
+pub fn draw(edit frame: Frame, app: App) {
+  size = app.score.pulses.size
+  width = pulses_per_system(frame.columns)
+  count = max(size.ceil_div(width), 1)
+  per_page = max(frame.rows / system_height, 1)
+
+  // The place after the last pulse is on the last system, even if that's full.
+  current = min(app.cursor / width, count - 1)
+  page_start = current - current % per_page
+  for index in page_start..min(page_start + per_page, count) {
+    first = index * width
+    top = (index - page_start) * system_height
+    draw_system(edit frame, app, System { first, end: min(first + width, size), top })
+  }
+}
+
+fn draw_system(edit frame: Frame, app: App, system: System) {
+  for at in system.first..system.end by pulses_per_beat {
+    frame.put(system.column(at) + 2, system.top + ruler_row, "╷{at + 1}", muted)
+  }
+
+  row = system.top + melody_row
+  frame.put(1, row, "Melody", Style { bold: true })
+  for at in system.first..system.end {
+    style = Style { bold: true, reverse: at == app.cursor }
+    frame.put(system.column(at), row, "{app.score.pulses[at].text().pad_start(3)} ", style)
+  }
+
+  if system.end == app.score.pulses.size {
+    is_selected = app.cursor == system.end
+    style = Style { dim: not is_selected, reverse: is_selected }
+    frame.put(system.column(system.end), row, "  ↺ ", style)
+  }
+}
