@@ -1,6 +1,6 @@
 // The state of the editor, and what the composer can do to it. This module knows nothing about the
 // screen or the keyboard.
-import ./score { Score, Sign }
+import ./score { Lane, Score, Sign }
 
 pub type Command =
   | step(Int)  // Moves the cursor by this many pulses.
@@ -10,6 +10,8 @@ pub type Command =
   | insert_rest
   | delete
   | delete_previous
+  | place(Lane)
+  | toggle_pin
 
 pub type App {
   pub readonly score: Score,
@@ -35,5 +37,7 @@ pub fn App.apply(edit self, command: Command) {
       @cursor -= 1
       @score.pulses.remove(@cursor)
     }
+    :place(lane) => @score.place(@cursor, lane)
+    :toggle_pin => @score.toggle_pin(@cursor)
   }
 }

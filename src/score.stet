@@ -1,4 +1,5 @@
-// The composer's work: one cycle of a melody, which starts again after its last pulse.
+// The composer's work: one cycle of a melody, which starts again after its last pulse, and who
+// plays each of its notes.
 
 // A gangsa has ten keys, which are numbered from the lowest.
 pub type Key = Int where 1 <= it <= 10
@@ -14,11 +15,68 @@ pub fn Sign.text(self) -> Text {
   }
 }
 
-pub data Score { pulses: List<Sign> = [] }
+pub table Player | title: Str {
+  polos          | "Polos"
+  sangsih        | "Sangsih"
+}
 
-// Replaces the pulse at `at`, or adds one if that's the end.
+// There's no lane for nobody, so a note can't be dropped.
+pub type Lane = polos | sangsih | both
+
+pub table plays(player: Player, lane: Lane) -> Bool {
+  _        | :both    => true
+  :polos   | :polos   => true
+  :sangsih | :sangsih => true
+  _        | _        => false
+}
+
+pub data Note { key: Key, lane: Lane = :polos, is_pinned: Bool = false }
+
+pub type Pulse = note(Note) | hold | rest
+
+pub fn Pulse.of(sign: Sign) -> Pulse {
+  match sign {
+    :stroke(key) => :note(Note { key })
+    :hold => :hold
+    :rest => :rest
+  }
+}
+
+pub fn Pulse.sign(self) -> Sign {
+  match self {
+    :note(note) => :stroke(note.key)
+    :hold => :hold
+    :rest => :rest
+  }
+}
+
+pub fn Pulse.is_pinned(self) -> Bool { self is :note(note) and note.is_pinned }
+
+pub data Score { pulses: List<Pulse> = [] }
+
+// Replaces the pulse at `at`, or adds one if that's the end. A note whose key is corrected keeps
+// its lane and its pin.
 pub fn Score.enter(edit self, at: Size, sign: Sign) {
   require at <= @pulses.size
 
-  if at == @pulses.size { @pulses.push(sign) } else { @pulses[at] = sign }
+  if at == @pulses.size { return @pulses.push(Pulse.of(sign)) }
+  @pulses[at] = match (@pulses[at], sign) {
+    (:note(note), :stroke(key)) => :note(Note { ..note, key })
+    else => Pulse.of(sign)
+  }
+}
+
+// Gives a note to a lane, and pins it there. Does nothing where there's no note.
+pub fn Score.place(edit self, at: Size, lane: Lane) {
+  // Dividing the melody never changes it.
+  claim @pulses.size == old @pulses.size
+  claim every i in 0..@pulses.size { @pulses[i].sign() == (old @pulses)[i].sign() }
+
+  some(:note(note)) = @pulses.get(at) else return
+  @pulses[at] = :note(Note { ..note, lane, is_pinned: true })
+}
+
+pub fn Score.toggle_pin(edit self, at: Size) {
+  some(:note(note)) = @pulses.get(at) else return
+  @pulses[at] = :note(Note { ..note, is_pinned: not note.is_pinned })
 }

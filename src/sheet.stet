@@ -1,7 +1,9 @@
 // Draws the cycle like a page of music. Each system holds a whole number of beats, and the page
 // scrolls by systems to keep the cursor in view.
-import extra/tui { Frame, Style }
+import extra/tui { Color, Frame, Style }
 import ./app { App }
+import ./parts
+import ./score { Player }
 
 const pulses_per_beat = 4
 const label_width = 10
@@ -9,8 +11,8 @@ const pulse_width = 4
 
 // The rows of a system, from its top.
 const ruler_row = 0
-const melody_row = 1
-const system_height = 3
+const melody_row = 3
+const system_height = 7
 
 const muted = Style { dim: true }
 
@@ -49,16 +51,51 @@ fn draw_system(edit frame: Frame, app: App, system: System) {
     frame.put(system.column(at) + 2, system.top + ruler_row, "╷{at + 1}", muted)
   }
 
+  draw_melody(edit frame, app, system)
+  for player in Player.all { draw_lane(edit frame, app, system, player) }
+}
+
+fn draw_melody(edit frame: Frame, app: App, system: System) {
   row = system.top + melody_row
   frame.put(1, row, "Melody", Style { bold: true })
   for at in system.first..system.end {
+    text = app.score.pulses[at].sign().text()
     style = Style { bold: true, reverse: at == app.cursor }
-    frame.put(system.column(at), row, "{app.score.pulses[at].text().pad_start(3)} ", style)
+    frame.put(system.column(at), row, "{text.pad_start(3)} ", style)
   }
 
   if system.end == app.score.pulses.size {
     is_selected = app.cursor == system.end
     style = Style { dim: not is_selected, reverse: is_selected }
     frame.put(system.column(system.end), row, "  ↺ ", style)
+  }
+}
+
+// The lanes mirror each other, with polos above the melody and sangsih below it.
+fn System.lane_row(self, player: Player, distance: Int) -> Int {
+  @top + melody_row + if player is :polos { -distance } else { distance }
+}
+
+pub table color_of(player: Player) -> Color {
+  :polos   => :yellow
+  :sangsih => :cyan
+}
+
+fn draw_lane(edit frame: Frame, app: App, system: System, player: Player) {
+  signs = parts.part(app.score.pulses, player)
+  color = color_of(player)
+  stroke_row = system.lane_row(player, 1)
+  damp_row = system.lane_row(player, 2)
+  frame.put(1, stroke_row, player.title, Style { color, bold: true })
+  frame.put(2, damp_row, "damp", muted)
+
+  for at in system.first..system.end {
+    is_stroke = signs[at] is :stroke(_)
+    pin = if is_stroke and app.score.pulses[at].is_pinned() { "*" } else { " " }
+    style = Style { color, bold: is_stroke, dim: signs[at] is :rest }
+    frame.put(system.column(at), stroke_row, "{signs[at].text().pad_start(3)}{pin}", style)
+    if parts.damped_key(signs, at) is some(key) {
+      frame.put(system.column(at), damp_row, "x{key}".pad_start(3), Style { color, dim: true })
+    }
   }
 }

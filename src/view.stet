@@ -11,7 +11,7 @@ pub fn show(edit app: App) {
   ui.with_size((columns, _) => {
     ui.label(" Two Players, One Melody", style: Style { bold: true })
     ui.canvas((edit frame) => sheet.draw(edit frame, app))
-    ui.label(" 1-9 0 key  - hold  . rest  i insert  x delete  q quit", style: muted)
+    ui.label(" 1-9 0 key  - hold  . rest  ↑ polos  ↓ sangsih  b both  p pin  q quit", style: muted)
 
     ui.on_event(event => {
       :key(key, :plain) = event else return false
@@ -36,6 +36,10 @@ fn command_for(key: tui.Key, system_width: Size) -> Command? {
     :char('.') => :enter(:rest)
     :char('i') | :insert => :insert_rest
     :char('x') | :delete => :delete
+    :up => :place(:polos)
+    :down => :place(:sangsih)
+    :char('b') => :place(:both)
+    :char('p') => :toggle_pin
     :backspace => :delete_previous
     :char(other) => :enter(:stroke(try other.to_digit(10)))
     else => none

@@ -3,6 +3,8 @@ import ./score { Score }
 
 const left = "\x1b[D"
 const right = "\x1b[C"
+const up = "\x1b[A"
+const down = "\x1b[B"
 const home = "\x1b[H"
 const page_up = "\x1b[5~"
 const backspace = "\x7f"
@@ -19,10 +21,9 @@ fn frame_after(keys: Str, size: (Int, Int) = (80, 24)) -> tui.Frame {
 
 // The rest of each row that begins with `label`, with single spaces between its words.
 fn rows_after(keys: Str, label: Str) -> List<Text> {
-  frame_after(keys)
-    .text()
-    .lines()
-    .filter_map(line => { (try line.strip_prefix(" {label}")).words().list().join(" ") })
+  frame_after(keys).text().lines().filter_map(line => {
+    (try line.trim_start().strip_prefix(label)).words().list().join(" ")
+  })
 }
 
 test "digits enter keys, and 0 is the tenth" {
@@ -47,6 +48,22 @@ test "a long melody is wrapped, and Page Up goes to the system above" {
 
 test "the page follows the cursor" {
   expect ui.highlighted_text(frame_after("{"1".repeat(400)}7{left}")).trim() == "7"
+}
+
+test "a new note waits in the polos lane, and one that's moved is pinned" {
+  keys = "3456{home}{up}{right}b{right}{down}"
+  expect rows_after(keys, "Polos") == ["3* 4* . 6"]
+  expect rows_after(keys, "Sangsih") == [". 4* 5* ."]
+  expect rows_after(keys, "damp") == ["x6 x3 x4", "x4 x5"]
+}
+
+test "p pins a note where it is, or frees it" {
+  expect rows_after("3{left}p", "Polos") == ["3*"]
+  expect rows_after("3{left}{down}p", "Sangsih") == ["3"]
+}
+
+test "a corrected note keeps its lane and its pin" {
+  expect rows_after("3{left}{down}7", "Sangsih") == ["7*"]
 }
 
 test "a screen of any size can be drawn" (columns: u8, rows: u8) {
