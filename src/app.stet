@@ -1,6 +1,7 @@
 // The state of the editor, and what the composer can do to it. This module knows nothing about the
 // screen or the keyboard.
-import ./score { Lane, Score, Sign }
+import ./limits
+import ./score { Lane, LeapLimit, Score, Sign, StrokeLimit }
 
 pub type Command =
   | step(Int)  // Moves the cursor by this many pulses.
@@ -12,6 +13,9 @@ pub type Command =
   | delete_previous
   | place(Lane)
   | toggle_pin
+  | change_stroke_limit(i8)
+  | change_leap_limit(i8)
+  | go_to_next_flag
 
 pub type App {
   pub readonly score: Score,
@@ -39,5 +43,15 @@ pub fn App.apply(edit self, command: Command) {
     }
     :place(lane) => @score.place(@cursor, lane)
     :toggle_pin => @score.toggle_pin(@cursor)
+    :change_stroke_limit(change) => {
+      @score.limits.strokes = StrokeLimit.of(@score.limits.strokes + change) else return
+    }
+    :change_leap_limit(change) => {
+      @score.limits.leap = LeapLimit.of(@score.limits.leap + change) else return
+    }
+    :go_to_next_flag => {
+      flagged = limits.flagged_pulses(@score)
+      @cursor = flagged.first_where(at => at > @cursor) else flagged.first() else return
+    }
   }
 }

@@ -52,7 +52,13 @@ pub fn Pulse.sign(self) -> Sign {
 
 pub fn Pulse.is_pinned(self) -> Bool { self is :note(note) and note.is_pinned }
 
-pub data Score { pulses: List<Pulse> = [] }
+pub type StrokeLimit = Size where it >= 1
+pub type LeapLimit = Int where 0 <= it <= 9  // No two keys are further apart than 9.
+
+// The most strokes that a player may make in a row, and the most keys between two of their strokes.
+pub data Limits { strokes: StrokeLimit = 2, leap: LeapLimit = 3 }
+
+pub data Score { pulses: List<Pulse> = [], limits: Limits = Limits {} }
 
 // Replaces the pulse at `at`, or adds one if that's the end. A note whose key is corrected keeps
 // its lane and its pin.

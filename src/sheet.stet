@@ -2,6 +2,7 @@
 // scrolls by systems to keep the cursor in view.
 import extra/tui { Color, Frame, Style }
 import ./app { App }
+import ./limits
 import ./parts
 import ./score { Player }
 
@@ -15,6 +16,7 @@ const melody_row = 3
 const system_height = 7
 
 const muted = Style { dim: true }
+const fault = Style { color: :red, bold: true, underline: true }
 
 // A power of two, so that cycles of the usual lengths fill their systems.
 pub fn pulses_per_system(columns: Size) -> Size {
@@ -92,8 +94,15 @@ fn draw_lane(edit frame: Frame, app: App, system: System, player: Player) {
   for at in system.first..system.end {
     is_stroke = signs[at] is :stroke(_)
     pin = if is_stroke and app.score.pulses[at].is_pinned() { "*" } else { " " }
-    style = Style { color, bold: is_stroke, dim: signs[at] is :rest }
-    frame.put(system.column(at), stroke_row, "{signs[at].text().pad_start(3)}{pin}", style)
+    is_flagged = limits.is_flagged(signs, at, app.score.limits)
+    text = "{if is_flagged { "!" } else { "" }}{signs[at].text()}{pin}"
+    style = if is_flagged {
+      fault
+    } else {
+      Style { color, bold: is_stroke, dim: signs[at] is :rest }
+    }
+
+    frame.put(system.column(at) + pulse_width - text.size, stroke_row, text, style)
     if parts.damped_key(signs, at) is some(key) {
       frame.put(system.column(at), damp_row, "x{key}".pad_start(3), Style { color, dim: true })
     }

@@ -2,15 +2,21 @@
 import extra/term_ui as ui
 import extra/tui { Style }
 import ./app { App, Command }
+import ./limits
+import ./parts
+import ./score { Player, Score }
 import ./sheet
 
 const muted = Style { dim: true }
+const warning = Style { color: :red, bold: true }
 
 // This runs again after every key or timer, so the state changes only inside a handler.
 pub fn show(edit app: App) {
   ui.with_size((columns, _) => {
     ui.label(" Two Players, One Melody", style: Style { bold: true })
+    limits_line(app.score)
     ui.canvas((edit frame) => sheet.draw(edit frame, app))
+    ui.label(" {faults_at(app.score, app.cursor).join("  ")}", style: warning)
     ui.label(" 1-9 0 key  - hold  . rest  ↑ polos  ↓ sangsih  b both  p pin  q quit", style: muted)
 
     ui.on_event(event => {
@@ -21,6 +27,42 @@ pub fn show(edit app: App) {
   })
 
   if ui.is_pressed(:char('q')) { ui.quit() }
+}
+
+fn limits_line(score: Score) {
+  flagged = limits.flagged_pulses(score).size
+  ui.row(gap: 1, padding: (1, 0), () => {
+    ui.label("Strokes in a row: {score.limits.strokes}")
+    ui.label("[ ] ", style: muted)
+    ui.label("Widest leap: {score.limits.leap}")
+    ui.label("< >", style: muted)
+    ui.spacer()
+    if flagged == 0 {
+      ui.label("Within the limits", style: Style { color: :green })
+    } else {
+      ui.label("{flagged.with_noun("pulse", "pulses")} flagged", style: warning)
+      ui.label("n next", style: muted)
+    }
+  })
+}
+
+// Says why a pulse is flagged.
+fn faults_at(score: Score, at: Size) -> List<Text> {
+  var faults = List<Text>()
+  if at == score.pulses.size { return faults }
+
+  for player in Player.all {
+    signs = parts.part(score.pulses, player)
+    if limits.is_one_too_many(signs, at, score.limits.strokes) {
+      faults.push("{player.title} strikes more than {score.limits.strokes} in a row.")
+    }
+
+    if limits.wide_leap(signs, at, score.limits.leap) is some(leap) {
+      faults.push("{player.title} leaps from {leap.from} to {leap.to}.")
+    }
+  }
+
+  faults
 }
 
 fn command_for(key: tui.Key, system_width: Size) -> Command? {
@@ -40,6 +82,11 @@ fn command_for(key: tui.Key, system_width: Size) -> Command? {
     :down => :place(:sangsih)
     :char('b') => :place(:both)
     :char('p') => :toggle_pin
+    :char('[') => :change_stroke_limit(-1)
+    :char(']') => :change_stroke_limit(1)
+    :char('<') => :change_leap_limit(-1)
+    :char('>') => :change_leap_limit(1)
+    :char('n') => :go_to_next_flag
     :backspace => :delete_previous
     :char(other) => :enter(:stroke(try other.to_digit(10)))
     else => none

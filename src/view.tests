@@ -52,18 +52,31 @@ test "the page follows the cursor" {
 
 test "a new note waits in the polos lane, and one that's moved is pinned" {
   keys = "3456{home}{up}{right}b{right}{down}"
-  expect rows_after(keys, "Polos") == ["3* 4* . 6"]
+  expect rows_after(keys, "Polos") == ["3* !4* . 6"]
   expect rows_after(keys, "Sangsih") == [". 4* 5* ."]
   expect rows_after(keys, "damp") == ["x6 x3 x4", "x4 x5"]
 }
 
 test "p pins a note where it is, or frees it" {
-  expect rows_after("3{left}p", "Polos") == ["3*"]
-  expect rows_after("3{left}{down}p", "Sangsih") == ["3"]
+  expect rows_after("3.{home}p", "Polos") == ["3* ."]
+  expect rows_after("3.{home}{down}p", "Sangsih") == ["3 ."]
 }
 
 test "a corrected note keeps its lane and its pin" {
-  expect rows_after("3{left}{down}7", "Sangsih") == ["7*"]
+  expect rows_after("3.{home}{down}7", "Sangsih") == ["7* ."]
+}
+
+test "a stroke that breaks a limit is flagged, and n goes to it and says why" {
+  expect rows_after("1.9.888.", "Polos") == ["!1 . !9 . 8 8 !8 ."]
+  expect frame_after("1.9.888.").text().contains("3 pulses flagged")
+  expect frame_after("1.9.888.n").text().contains("Polos leaps from 8 to 1.")
+  expect frame_after("1.9.888.nnn").text().contains("Polos strikes more than 2 in a row.")
+}
+
+test "the limits can be changed, as far as they make sense" {
+  expect frame_after("1.9.888.]>>>>>").text().contains("Within the limits")
+  expect rows_after("[[[<<<<<", "Strokes in a row:")[0].starts_with("1 [ ] Widest leap: 0 ")
+  expect rows_after(">".repeat(12), "Strokes in a row:")[0].contains("Widest leap: 9 ")
 }
 
 test "a screen of any size can be drawn" (columns: u8, rows: u8) {
