@@ -1,7 +1,9 @@
 // The state of the editor, and what the composer can do to it. This module knows nothing about the
 // screen or the keyboard.
+import ./completion
 import ./limits
 import ./score { Lane, LeapLimit, Score, Sign, StrokeLimit }
+import ./search { NoFit }
 
 pub type Command =
   | step(Int)  // Moves the cursor by this many pulses.
@@ -16,16 +18,22 @@ pub type Command =
   | change_stroke_limit(i8)
   | change_leap_limit(i8)
   | go_to_next_flag
+  | complete
+
+// The answer to the last command, which is shown until the next.
+pub type Notice = completed(moved_notes: Size) | no_fit(NoFit)
 
 pub type App {
   pub readonly score: Score,
   // A pulse, or the empty place after the last one, where the melody grows.
   pub readonly cursor: Size = 0,
+  pub readonly notice: Notice? = none,
 }
 
 pub fn App.new(score: Score) -> App { App { score } }
 
 pub fn App.apply(edit self, command: Command) {
+  @notice = none
   end = @score.pulses.size
   match command {
     :step(pulses) => @cursor += pulses.clamp(-@cursor, end - @cursor)
@@ -53,5 +61,22 @@ pub fn App.apply(edit self, command: Command) {
       flagged = limits.flagged_pulses(@score)
       @cursor = flagged.first_where(at => at > @cursor) else flagged.first() else return
     }
+    :complete => @complete()
   }
+}
+
+fn App.complete(edit self) {
+  divided = completion.completed(@score) catch reason {
+    if reason is :stuck_at(at) { @cursor = at }
+    @notice = :no_fit(reason)
+    return
+  }
+
+  var moved_notes = 0
+  for at, pulse in divided.pulses {
+    if pulse != @score.pulses[at] { moved_notes += 1 }
+  }
+
+  @score = divided
+  @notice = :completed(moved_notes)
 }

@@ -8,6 +8,7 @@ import ./score { Player, Score }
 import ./sheet
 
 const muted = Style { dim: true }
+const success = Style { color: :green }
 const warning = Style { color: :red, bold: true }
 
 // This runs again after every key or timer, so the state changes only inside a handler.
@@ -16,8 +17,11 @@ pub fn show(edit app: App) {
     ui.label(" Two Players, One Melody", style: Style { bold: true })
     limits_line(app.score)
     ui.canvas((edit frame) => sheet.draw(edit frame, app))
-    ui.label(" {faults_at(app.score, app.cursor).join("  ")}", style: warning)
-    ui.label(" 1-9 0 key  - hold  . rest  ↑ polos  ↓ sangsih  b both  p pin  q quit", style: muted)
+    status_line(app)
+    ui.label(
+      " 1-9 0 key  - hold  . rest  ↑ polos  ↓ sangsih  b both  p pin  c complete  q quit",
+      style: muted,
+    )
 
     ui.on_event(event => {
       :key(key, :plain) = event else return false
@@ -38,12 +42,26 @@ fn limits_line(score: Score) {
     ui.label("< >", style: muted)
     ui.spacer()
     if flagged == 0 {
-      ui.label("Within the limits", style: Style { color: :green })
+      ui.label("Within the limits", style: success)
     } else {
       ui.label("{flagged.with_noun("pulse", "pulses")} flagged", style: warning)
       ui.label("n next", style: muted)
     }
   })
+}
+
+fn status_line(app: App) {
+  (text, style): (Text, Style) = match app.notice {
+    none => (faults_at(app.score, app.cursor).join("  "), warning)
+    some(:completed(0)) => ("Complete. No note had to move.", success)
+    some(:completed(moved)) => ("Complete. {moved.with_noun("note", "notes")} moved.", success)
+    some(:no_fit(:stuck_at(at))) =>
+      ("No division fits as far as pulse {at + 1}. Free a pin or loosen a limit.", warning)
+    some(:no_fit(:cannot_repeat)) =>
+      ("No division fits where the cycle starts again. Free a pin or loosen a limit.", warning)
+  }
+
+  ui.label(" {text}", style: style)
 }
 
 // Says why a pulse is flagged.
@@ -87,6 +105,7 @@ fn command_for(key: tui.Key, system_width: Size) -> Command? {
     :char('<') => :change_leap_limit(-1)
     :char('>') => :change_leap_limit(1)
     :char('n') => :go_to_next_flag
+    :char('c') => :complete
     :backspace => :delete_previous
     :char(other) => :enter(:stroke(try other.to_digit(10)))
     else => none

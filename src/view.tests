@@ -79,6 +79,20 @@ test "the limits can be changed, as far as they make sense" {
   expect rows_after(">".repeat(12), "Strokes in a row:")[0].contains("Widest leap: 9 ")
 }
 
+test "c completes the division around the pins" {
+  keys = "5454{home}{down}c"
+  expect rows_after(keys, "Polos") == [". 4 . 4"] and rows_after(keys, "Sangsih") == ["5* . 5 ."]
+  expect frame_after(keys).text().contains("Complete. 1 note moved.")
+  expect not frame_after("{keys}{right}").text().contains("Complete.")
+}
+
+test "c says so when no division fits, and moves nothing" {
+  expect frame_after("159.c").text().contains("No division fits as far as pulse 3.")
+  expect ui.highlighted_text(frame_after("159.c")).trim() == "9"
+  expect rows_after("159.c", "Sangsih") == [". . . ."]
+  expect frame_after("123[c").text().contains("No division fits where the cycle starts again.")
+}
+
 test "a screen of any size can be drawn" (columns: u8, rows: u8) {
   _ = frame_after("12-.0".repeat(9), (Int(columns), Int(rows)))
 }
