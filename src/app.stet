@@ -2,7 +2,8 @@
 // screen or the keyboard.
 import ./completion
 import ./limits
-import ./score { Lane, LeapLimit, Score, Sign, StrokeLimit }
+import ./parts { Part }
+import ./score { Lane, LeapLimit, Player, Score, Sign, StrokeLimit }
 import ./search { NoFit }
 
 pub type Command =
@@ -25,15 +26,26 @@ pub type Notice = completed(moved_notes: Size) | no_fit(NoFit)
 
 pub type App {
   pub readonly score: Score,
+  // Finding cells is too slow to repeat for every frame, so these are renewed when the score
+  // changes.
+  pub readonly parts: List<Part>,
   // A pulse, or the empty place after the last one, where the melody grows.
   pub readonly cursor: Size = 0,
   pub readonly notice: Notice? = none,
 }
 
-pub fn App.new(score: Score) -> App { App { score } }
+pub fn App.new(score: Score) -> App { App { score, parts: parts_of(score) } }
+
+fn parts_of(score: Score) -> List<Part> { Player.all.map(player => Part.of(score.pulses, player)) }
 
 pub fn App.apply(edit self, command: Command) {
+  before = copy @score
   @notice = none
+  @perform(command)
+  if @score != before { @parts = parts_of(@score) }
+}
+
+fn App.perform(edit self, command: Command) {
   end = @score.pulses.size
   match command {
     :step(pulses) => @cursor += pulses.clamp(-@cursor, end - @cursor)

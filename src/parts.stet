@@ -1,6 +1,14 @@
 // What each player does on each pulse. A part is always worked out from the score and never edited,
 // so it can't drift away from the melody.
+import ./cells { Cell }
 import ./score { Key, Player, Pulse, Sign, plays }
+
+pub data Part { player: Player, signs: List<Sign>, cells: List<Cell> }
+
+pub fn Part.of(pulses: [Pulse], player: Player) -> Part {
+  signs = part(pulses, player)
+  Part { player, cells: cells.find(signs), signs }
+}
 
 // The pulse before `at` in a cycle of this size.
 fn previous(at: Size, size: Size) -> Int {

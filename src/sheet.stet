@@ -3,7 +3,7 @@
 import extra/tui { Color, Frame, Style }
 import ./app { App }
 import ./limits
-import ./parts
+import ./parts { Part }
 import ./score { Player }
 
 const pulses_per_beat = 4
@@ -12,8 +12,8 @@ const pulse_width = 4
 
 // The rows of a system, from its top.
 const ruler_row = 0
-const melody_row = 3
-const system_height = 7
+const melody_row = 4
+const system_height = 8
 
 const muted = Style { dim: true }
 const fault = Style { color: :red, bold: true, underline: true }
@@ -54,7 +54,10 @@ fn draw_system(edit frame: Frame, app: App, system: System) {
   }
 
   draw_melody(edit frame, app, system)
-  for player in Player.all { draw_lane(edit frame, app, system, player) }
+  for part in app.parts {
+    draw_lane(edit frame, app, system, part)
+    draw_brackets(edit frame, system, part)
+  }
 }
 
 fn draw_melody(edit frame: Frame, app: App, system: System) {
@@ -83,8 +86,8 @@ pub table color_of(player: Player) -> Color {
   :sangsih => :cyan
 }
 
-fn draw_lane(edit frame: Frame, app: App, system: System, player: Player) {
-  signs = parts.part(app.score.pulses, player)
+fn draw_lane(edit frame: Frame, app: App, system: System, part: Part) {
+  (player, signs) = (part.player, part.signs[..])
   color = color_of(player)
   stroke_row = system.lane_row(player, 1)
   damp_row = system.lane_row(player, 2)
@@ -105,6 +108,43 @@ fn draw_lane(edit frame: Frame, app: App, system: System, player: Player) {
     frame.put(system.column(at) + pulse_width - text.size, stroke_row, text, style)
     if parts.damped_key(signs, at) is some(key) {
       frame.put(system.column(at), damp_row, "x{key}".pad_start(3), Style { color, dim: true })
+    }
+  }
+}
+
+// Draws a bracket along each repeated cell, with a tick wherever the cell starts over.
+fn draw_brackets(edit frame: Frame, system: System, part: Part) {
+  row = system.lane_row(part.player, 3)
+  style = Style { color: color_of(part.player) }
+  (opening, tick, closing) = if part.player is :polos { ("╭", "┬", "╮") } else { ("╰", "┴", "╯") }
+  frame.put(2, row, "repeat", muted)
+
+  var end = 0
+  for cell in part.cells {
+    start = end
+    end += cell.pulses()
+    first_shown = max(start, system.first)
+    if cell.times == 1 or first_shown >= min(end, system.end) { continue }
+
+    for at in first_shown..min(end, system.end) {
+      edge = if at == start {
+        opening
+      } else if (at - start) % cell.signs.size == 0 {
+        tick
+      } else {
+        "─"
+      }
+
+      frame.put(
+        system.column(at),
+        row,
+        "{edge}──{if at + 1 == end { closing } else { "─" }}",
+        style,
+      )
+    }
+
+    if first_shown == start {
+      frame.put(system.column(start) + 1, row, "×{cell.times}", style)
     }
   }
 }

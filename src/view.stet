@@ -3,8 +3,7 @@ import extra/term_ui as ui
 import extra/tui { Style }
 import ./app { App, Command }
 import ./limits
-import ./parts
-import ./score { Player, Score }
+import ./score { Score }
 import ./sheet
 
 const muted = Style { dim: true }
@@ -52,7 +51,7 @@ fn limits_line(score: Score) {
 
 fn status_line(app: App) {
   (text, style): (Text, Style) = match app.notice {
-    none => (faults_at(app.score, app.cursor).join("  "), warning)
+    none => (faults_at_cursor(app).join("  "), warning)
     some(:completed(0)) => ("Complete. No note had to move.", success)
     some(:completed(moved)) => ("Complete. {moved.with_noun("note", "notes")} moved.", success)
     some(:no_fit(:stuck_at(at))) =>
@@ -64,19 +63,19 @@ fn status_line(app: App) {
   ui.label(" {text}", style: style)
 }
 
-// Says why a pulse is flagged.
-fn faults_at(score: Score, at: Size) -> List<Text> {
+// Says why the pulse is flagged.
+fn faults_at_cursor(app: App) -> List<Text> {
+  (at, allowed) = (app.cursor, app.score.limits)
   var faults = List<Text>()
-  if at == score.pulses.size { return faults }
+  if at == app.score.pulses.size { return faults }
 
-  for player in Player.all {
-    signs = parts.part(score.pulses, player)
-    if limits.is_one_too_many(signs, at, score.limits.strokes) {
-      faults.push("{player.title} strikes more than {score.limits.strokes} in a row.")
+  for part in app.parts {
+    if limits.is_one_too_many(part.signs, at, allowed.strokes) {
+      faults.push("{part.player.title} strikes more than {allowed.strokes} in a row.")
     }
 
-    if limits.wide_leap(signs, at, score.limits.leap) is some(leap) {
-      faults.push("{player.title} leaps from {leap.from} to {leap.to}.")
+    if limits.wide_leap(part.signs, at, allowed.leap) is some(leap) {
+      faults.push("{part.player.title} leaps from {leap.from} to {leap.to}.")
     }
   }
 

@@ -93,6 +93,15 @@ test "c says so when no division fits, and moves nothing" {
   expect frame_after("123[c").text().contains("No division fits where the cycle starts again.")
 }
 
+test "repeated cells are bracketed beside each lane" {
+  expect rows_after("54545434c", "repeat")
+    == ["╭×3─────┬───────┬──────╮", "╰×4─────┴───────┴───────┴──────╯"]
+}
+
+test "a bracket carries on into the next system" {
+  expect rows_after("{"1234567".repeat(2)}9898", "repeat")[2] == "┬──────╮"
+}
+
 test "a screen of any size can be drawn" (columns: u8, rows: u8) {
   _ = frame_after("12-.0".repeat(9), (Int(columns), Int(rows)))
 }

@@ -1,0 +1,87 @@
+// Finds the repeated cells in a part, so that its player has as little as possible to remember.
+import ./score { Sign }
+
+// Signs that are played one or more times running. It's bracketed if that's more than once.
+pub data Cell { signs: List<Sign>, times: Size }
+
+pub fn Cell.pulses(self) -> Size { @signs.size * @times }
+
+// Two or three equal signs are easier to read than a bracket.
+const min_bracketed_pulses = 4
+
+spec fn repeated(signs: [Sign], times: Int) -> [Sign] {
+  if times <= 0 { [] } else { repeated(signs, times - 1) + signs }
+}
+
+spec fn written_out(cells: [Cell]) -> [Sign] {
+  last = cells.last() else return []
+  written_out(cells[..cells.size - 1]) + repeated(last.signs, last.times)
+}
+
+pub fn find(signs: [Sign]) -> List<Cell> {
+  // **Brackets.** Playing the cells gives exactly the part.
+  claim written_out(result) == signs
+
+  plans = plan(signs)
+  var cells = List<Cell>(), at = 0
+  while at < signs.size {
+    invariant 0 <= at <= signs.size and written_out(cells) == signs[..at]
+
+    cell = cell_at(signs[at..], plans[at].length, plans[at].times)
+    at += cell.pulses()
+    cells.push(cell)
+  }
+
+  cells
+}
+
+// Takes the first `length` signs as a cell, and counts its repeats up to `max_times`.
+fn cell_at(signs: [Sign], length: Size, max_times: Size) -> Cell {
+  require 1 <= length <= signs.size
+  claim 1 <= result.signs.size * result.times <= signs.size
+  claim repeated(result.signs, result.times) == signs[..result.signs.size * result.times]
+
+  figure = signs[..length]
+  var times = 1, end = length
+  while times < max_times and end + length <= signs.size and signs[end..end + length] == figure {
+    invariant times >= 1 and end == length * times and end <= signs.size
+    invariant repeated(figure, times) == signs[..end]
+
+    times += 1
+    end += length
+  }
+
+  Cell { signs: copy figure, times }
+}
+
+pub fn signs_to_remember(cells: [Cell]) -> Size { cells.sum(cell => cell.signs.size) }
+
+// The best cell to begin with at some pulse, and what it then takes to write the rest of the part.
+data Plan { length: Size = 1, times: Size = 1, signs: Size = 0, brackets: Size = 0 }
+
+// Returns a plan for each pulse, which has the fewest signs, and then the fewest brackets. Among
+// equals, a bracket opens as early as it can.
+fn plan(signs: [Sign]) -> List<Plan> {
+  var plans = List.filled(signs.size + 1, Plan {})
+
+  // For each length, how many signs running from `at` come again that much later.
+  var echoes = List.filled(signs.size, 0)
+  for at in reverse 0..signs.size {
+    var best = Plan { signs: plans[at + 1].signs + 1, brackets: plans[at + 1].brackets }
+    for length in 1..signs.size - at {
+      echoes[length] = if signs[at] == signs[at + length] { echoes[length] + 1 } else { 0 }
+      if echoes[length] < length { continue }
+
+      for times in 2..=echoes[length] / length + 1 {
+        if length * times < min_bracketed_pulses { continue }
+        rest = plans[at + length * times]
+        candidate = Plan { length, times, signs: rest.signs + length, brackets: rest.brackets + 1 }
+        if (candidate.signs, candidate.brackets) <= (best.signs, best.brackets) { best = candidate }
+      }
+    }
+
+    plans[at] = best
+  }
+
+  plans
+}
