@@ -1,0 +1,72 @@
+import ./samples { pulses_of }
+
+const sample = """
+  strokes: 2
+  leap: 3
+
+  melody:
+    3 4 5 3 4 5 10 -
+
+  polos:
+    [3 4 .]x2
+    . .
+
+  sangsih:
+    [. 4 5]x2
+    10 -
+
+  pinned:
+    1 2 3 5 6 7
+
+  """
+
+fn sample_score() -> Score { Score { pulses: pulses_of("3p 4b 5s 3 4b 5s 10s -") } }
+
+test "each part is written with its repeated cells bracketed" {
+  warned = sample.replace("leap: 3\n", "leap: 3\n# These limits are broken on 2 pulses.\n")
+  expect write(sample_score()) == "{legend}\n\n{warned}"
+}
+
+test "a file is read, however its lines are laid out" {
+  expect read(sample) == sample_score()
+  expect read(sample.replace("\n", " # a remark\r\n")) == sample_score()
+  expect read(sample.replace("\n", " ")) == sample_score()
+}
+
+test "any score comes back as it was" (score: Score) { expect read(write(score)) == score }
+
+test "so does one that's full of repeats" (figures: List<(List<Pulse>, u8)>) {
+  var score = Score {}
+  for (figure, times) in figures.first_items(4) {
+    for _ in 0..times % 5 { score.pulses.extend(figure.first_items(20)) }
+  }
+
+  expect read(write(score)) == score
+}
+
+fn problem_after(before: Str, after: Str) -> Text {
+  _ = read(sample.replace(before, after)) catch problem { return "{problem}" }
+  "none"
+}
+
+test problem_after {
+  "strokes", "milk"                => "it doesn't begin with a heading, such as strokes:"
+  "leap: 3", ""                    => "there's nothing for leap"
+  "leap: 3", "leap:"               => "there's nothing for leap"
+  "leap: 3", "leap: 3 leap: 4"     => "it gives leap twice"
+  "leap: 3", "leap: 10"            => "\"10\" doesn't belong under leap"
+  "strokes: 2", "strokes: 0"       => "\"0\" doesn't belong under strokes"
+  "5 10 -", "5 11 -"               => "\"11\" doesn't belong under melody"
+  "[3 4 .]x2", "[3 4 . 3 4 ."      => "a bracket under polos isn't closed"
+  "[3 4 .]x2", "[3 [4 .]x2"        => "\"[4\" doesn't belong under polos"
+  "[3 4 .]x2", "3 4 .]x2"          => "\".]x2\" doesn't belong under polos"
+  ".]x2", ".]x0"                   => "\".]x0\" doesn't belong under polos"
+  ".]x2", ".]x1"                   => "the polos part isn't as long as the melody"
+  "5]x2", "5]x9000000000000000000" => "the sangsih part isn't as long as the melody"
+  "[. 4 5]", "[. 4 .]"             => "the parts don't make the melody at pulse 3"
+  "[. 4 5]", "[. 3 5]"             => "the parts don't make the melody at pulse 2"
+  ". .\n", ". -\n"                 => "the parts don't make the melody at pulse 8"
+  "6 7", "6 8"                     => "\"8\" doesn't belong under pinned"
+  "6 7", "6 9"                     => "\"9\" doesn't belong under pinned"
+  "6 7", "6 0"                     => "\"0\" doesn't belong under pinned"
+}
