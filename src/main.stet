@@ -1,26 +1,47 @@
-// kotekan
+// kotekan FILE
 //
-// Divides a melody between two players, on a full screen.
+// Divides a melody between two players, on a full screen. The parts are saved in FILE as they
+// change, and if FILE is already there, the work carries on from it.
 import cli
 import io
 import screen_io { ScreenIo }
 import terminal
 import extra/term_ui as ui
 import ./app { App }
-import ./score { Score }
+import ./document { Document }
+import ./notation
 import ./view
 
-// Divides a melody between two players.
-data Options is cli.Cli {}
+// Divides a melody between two players, and keeps their parts in FILE.
+data Options { file: cli.File }
+
+Options is cli.Cli { file as "FILE" }
 
 // How long the program has to finish after a signal such as SIGTERM.
 const time_to_stop = 5s
+const save_interval = 500ms
+
+type State { app: App, document: Document }
+
+// A save that fails is tried again, so the composer can free some room and carry on.
+fn autosave(edit state: State) {
+  status = state.document.status(state.app.score)
+  if status is not :saved and ui.every("save", save_interval) {
+    state.document.save(state.app.score)
+  }
+
+  if status is :changed_elsewhere and ui.is_pressed(:char('O')) {
+    state.document.save(state.app.score, overwrites: true)
+  }
+}
 
 // Takes over the terminal, runs the view until it ends, and then puts the terminal back.
-fn run_on_screen(edit app: App) -> ui.Ending {
+fn run_on_screen(edit state: State) -> ui.Ending {
+  options = ui.Options { uses_mouse: false }
   (ending, received) = terminal.full_screen(time_to_stop, screen => with ScreenIo = screen.io() {
-    ui.run(edit app, (edit draft, edit provider) => with ui.View = edit provider {
-      view.show(edit draft)
+    ui.run(edit state, options, (edit draft, edit provider) => with ui.View = edit provider {
+      view.show(edit draft.app, draft.document.status(draft.app.score))
+      autosave(edit draft)
     })
   })
 
@@ -29,16 +50,37 @@ fn run_on_screen(edit app: App) -> ui.Ending {
   ending
 }
 
-fn main() -> u8 {
-  _ = cli.read<Options>("kotekan") catch e { return cli.report(e) }
-  var app = App.new(Score {})
-  ending = run_on_screen(edit app) catch e {
-    return io.report(1, "kotekan: can't use the terminal: {e}")
+// Returns false if the work couldn't be saved, in which case it's printed so that it isn't lost.
+fn save_or_print(edit state: State) -> Bool {
+  score = state.app.score
+  if state.document.status(score) is not :saved { state.document.save(score) }
+  reason = match state.document.status(score) {
+    :saved | :waiting => return true
+    :changed_elsewhere => "something else has changed the file"
+    :failed(why) => why
   }
 
-  // Save the user's work however it ended, but act on what they chose only after a quit.
-  match ending {
+  Console.print(notation.write(score))
+  io.print_error("kotekan: can't save the parts, so they're printed above: {reason}")
+  false
+}
+
+fn main() -> u8 {
+  options = cli.read<Options>("kotekan") catch e { return cli.report(e) }
+  (document, score) = Document.open(options.file.path()) catch e {
+    return match e {
+      io.Error(reason) => io.report(1, "kotekan: can't read the score: {reason}")
+      notation.Problem(problem) => io.report(1, "kotekan: that file isn't a valid score: {problem}")
+    }
+  }
+
+  var state = State { app: App.new(score), document }
+  exit_code: u8 = match run_on_screen(edit state) {
     :quit => 0
     :interrupted => 130  // as a shell reports Ctrl-C
+  } catch e {
+    io.report(1, "kotekan: can't use the terminal: {e}")
   }
+
+  if save_or_print(edit state) { exit_code } else { 1 }
 }

@@ -2,6 +2,7 @@
 import extra/term_ui as ui
 import extra/tui { Style }
 import ./app { App, Command }
+import ./document { SaveStatus }
 import ./limits
 import ./score { Score }
 import ./sheet
@@ -11,9 +12,9 @@ const success = Style { color: :green }
 const warning = Style { color: :red, bold: true }
 
 // This runs again after every key or timer, so the state changes only inside a handler.
-pub fn show(edit app: App) {
+pub fn show(edit app: App, saving: SaveStatus) {
   ui.with_size((columns, _) => {
-    ui.label(" Two Players, One Melody", style: Style { bold: true })
+    title_line(saving)
     limits_line(app.score)
     ui.canvas((edit frame) => sheet.draw(edit frame, app))
     status_line(app)
@@ -30,6 +31,21 @@ pub fn show(edit app: App) {
   })
 
   if ui.is_pressed(:char('q')) { ui.quit() }
+}
+
+fn title_line(saving: SaveStatus) {
+  ui.row(padding: (1, 0), () => {
+    match saving {
+      :saved | :waiting => {
+        ui.label("Two Players, One Melody", style: Style { bold: true }, width: :fill)
+        ui.label(if saving is :saved { "Saved" } else { "Saving" }, style: muted)
+      }
+      :changed_elsewhere => {
+        ui.label("Not saved: something else has changed the file. O overwrites it.", style: warning)
+      }
+      :failed(reason) => ui.label("Not saved: {reason}", style: warning)
+    }
+  })
 }
 
 fn limits_line(score: Score) {

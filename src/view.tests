@@ -10,7 +10,7 @@ const page_up = "\x1b[5~"
 const backspace = "\x7f"
 
 fn render(edit session: ui.Session, edit app: App) -> tui.Frame {
-  session.render((edit provider) => with ui.View = edit provider { show(edit app) })
+  session.render((edit provider) => with ui.View = edit provider { show(edit app, :saved) })
 }
 
 fn frame_after(keys: Str, size: (Int, Int) = (80, 24)) -> tui.Frame {
