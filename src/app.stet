@@ -20,9 +20,14 @@ pub type Command =
   | change_leap_limit(i8)
   | go_to_next_flag
   | complete
+  | undo
+  | redo
 
 // The answer to the last command, which is shown until the next.
 pub type Notice = completed(moved_notes: Size) | no_fit(NoFit)
+
+// The score is shared, since the whole App is copied for every key.
+data Version { score: Frozen<Score>, cursor: Size }
 
 pub type App {
   pub readonly score: Score,
@@ -32,6 +37,8 @@ pub type App {
   // A pulse, or the empty place after the last one, where the melody grows.
   pub readonly cursor: Size = 0,
   pub readonly notice: Notice? = none,
+  past: List<Version> = [],
+  future: List<Version> = [],
 }
 
 pub fn App.new(score: Score) -> App { App { score, parts: parts_of(score) } }
@@ -39,10 +46,27 @@ pub fn App.new(score: Score) -> App { App { score, parts: parts_of(score) } }
 fn parts_of(score: Score) -> List<Part> { Player.all.map(player => Part.of(score.pulses, player)) }
 
 pub fn App.apply(edit self, command: Command) {
-  before = copy @score
+  before = @version()
   @notice = none
   @perform(command)
-  if @score != before { @parts = parts_of(@score) }
+  if @score == before.score.value { return }
+
+  @parts = parts_of(@score)
+  match command {
+    :undo => @future.push(before)
+    :redo => @past.push(before)
+    else => {
+      @past.push(before)
+      @future.clear()
+    }
+  }
+}
+
+fn App.version(self) -> Version { Version { score: Frozen.of(@score), cursor: @cursor } }
+
+fn App.restore(edit self, version: Version) {
+  @score = version.score.value
+  @cursor = version.cursor
 }
 
 fn App.perform(edit self, command: Command) {
@@ -74,6 +98,8 @@ fn App.perform(edit self, command: Command) {
       @cursor = flagged.first_where(at => at > @cursor) else flagged.first() else return
     }
     :complete => @complete()
+    :undo => if @past.pop() is some(version) { @restore(version) }
+    :redo => if @future.pop() is some(version) { @restore(version) }
   }
 }
 

@@ -19,7 +19,7 @@ pub fn show(edit app: App, saving: SaveStatus) {
     ui.canvas((edit frame) => sheet.draw(edit frame, app))
     status_line(app)
     ui.label(
-      " 1-9 0 key  - hold  . rest  ↑ polos  ↓ sangsih  b both  p pin  c complete  q quit",
+      " 1-9 0 key  - hold  . rest  ↑ polos  ↓ sangsih  b both  p pin  c complete  u undo  q quit",
       style: muted,
     )
 
@@ -121,6 +121,8 @@ fn command_for(key: tui.Key, system_width: Size) -> Command? {
     :char('>') => :change_leap_limit(1)
     :char('n') => :go_to_next_flag
     :char('c') => :complete
+    :char('u') => :undo
+    :char('r') => :redo
     :backspace => :delete_previous
     :char(other) => :enter(:stroke(try other.to_digit(10)))
     else => none

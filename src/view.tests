@@ -102,6 +102,12 @@ test "a bracket carries on into the next system" {
   expect rows_after("{"1234567".repeat(2)}9898", "repeat")[2] == "┬──────╮"
 }
 
+test "u undoes a whole completion, and r redoes it unless something else has changed" {
+  expect rows_after("5454cu", "Sangsih") == [". . . ."]
+  expect rows_after("5454cur", "Sangsih") == [". 4 . 4"]
+  expect rows_after("123uu7r", "Melody") == ["1 7 ↺"]
+}
+
 test "a screen of any size can be drawn" (columns: u8, rows: u8) {
   _ = frame_after("12-.0".repeat(9), (Int(columns), Int(rows)))
 }
