@@ -22,6 +22,7 @@ pub type Command =
   | complete
   | undo
   | redo
+  | toggle_rehearsal
 
 // The answer to the last command, which is shown until the next.
 pub type Notice = completed(moved_notes: Size) | no_fit(NoFit)
@@ -37,6 +38,8 @@ pub type App {
   // A pulse, or the empty place after the last one, where the melody grows.
   pub readonly cursor: Size = 0,
   pub readonly notice: Notice? = none,
+  // In a rehearsal, the cursor goes round the cycle by itself, until the next command.
+  pub readonly is_rehearsing: Bool = false,
   past: List<Version> = [],
   future: List<Version> = [],
 }
@@ -48,6 +51,7 @@ fn parts_of(score: Score) -> List<Part> { Player.all.map(player => Part.of(score
 pub fn App.apply(edit self, command: Command) {
   before = @version()
   @notice = none
+  if command is not :toggle_rehearsal { @is_rehearsing = false }
   @perform(command)
   if @score == before.score.value { return }
 
@@ -60,6 +64,10 @@ pub fn App.apply(edit self, command: Command) {
       @future.clear()
     }
   }
+}
+
+pub fn App.rehearse_next_pulse(edit self) {
+  @cursor = if @cursor + 1 < @score.pulses.size { @cursor + 1 } else { 0 }
 }
 
 fn App.version(self) -> Version { Version { score: Frozen.of(@score), cursor: @cursor } }
@@ -100,6 +108,10 @@ fn App.perform(edit self, command: Command) {
     :complete => @complete()
     :undo => if @past.pop() is some(version) { @restore(version) }
     :redo => if @future.pop() is some(version) { @restore(version) }
+    :toggle_rehearsal => {
+      @is_rehearsing = not @is_rehearsing and end > 0
+      if @cursor == end { @cursor = 0 }
+    }
   }
 }
 

@@ -3,6 +3,7 @@ import extra/term_ui as ui
 import extra/tui { Style }
 import ./app { App, Command }
 import ./document { SaveStatus }
+import ./instruments
 import ./limits
 import ./score { Score }
 import ./sheet
@@ -11,17 +12,41 @@ const muted = Style { dim: true }
 const success = Style { color: :green }
 const warning = Style { color: :red, bold: true }
 
+// Slow enough to follow both players' hands.
+const rehearsal_pulse = 400ms
+
+const writing_keys = [
+  ("1-9 0", "key"),
+  ("-", "hold"),
+  (".", "rest"),
+  ("← →", "move"),
+  ("i", "insert"),
+  ("x", "delete"),
+  ("u", "undo"),
+  ("r", "redo"),
+]
+
+const dividing_keys = [
+  ("↑", "polos"),
+  ("↓", "sangsih"),
+  ("b", "both"),
+  ("p", "pin"),
+  ("c", "complete"),
+  ("Space", "rehearse"),
+  ("q", "quit"),
+]
+
 // This runs again after every key or timer, so the state changes only inside a handler.
 pub fn show(edit app: App, saving: SaveStatus) {
   ui.with_size((columns, _) => {
     title_line(saving)
     limits_line(app.score)
     ui.canvas((edit frame) => sheet.draw(edit frame, app))
+    ui.separator()
+    ui.canvas(height: :fixed(2), (edit frame) => instruments.draw(edit frame, app))
     status_line(app)
-    ui.label(
-      " 1-9 0 key  - hold  . rest  ↑ polos  ↓ sangsih  b both  p pin  c complete  u undo  q quit",
-      style: muted,
-    )
+    help_line(writing_keys)
+    help_line(dividing_keys)
 
     ui.on_event(event => {
       :key(key, :plain) = event else return false
@@ -30,6 +55,7 @@ pub fn show(edit app: App, saving: SaveStatus) {
     })
   })
 
+  if app.is_rehearsing and ui.every("rehearsal", rehearsal_pulse) { app.rehearse_next_pulse() }
   if ui.is_pressed(:char('q')) { ui.quit() }
 }
 
@@ -66,8 +92,12 @@ fn limits_line(score: Score) {
 }
 
 fn status_line(app: App) {
+  faults = faults_at_cursor(app)
   (text, style): (Text, Style) = match app.notice {
-    none => (faults_at_cursor(app).join("  "), warning)
+    none if app.score.pulses.is_empty() =>
+      ("Type a melody. Keys go from 1 up to 10, which is typed as 0.", success)
+    none if faults.is_empty() => ("* is pinned, ! breaks a limit, and x damps a key.", muted)
+    none => (faults.join("  "), warning)
     some(:completed(0)) => ("Complete. No note had to move.", success)
     some(:completed(moved)) => ("Complete. {moved.with_noun("note", "notes")} moved.", success)
     some(:no_fit(:stuck_at(at))) =>
@@ -98,6 +128,14 @@ fn faults_at_cursor(app: App) -> List<Text> {
   faults
 }
 
+fn help_line(keys: [(Str, Str)]) {
+  runs = keys.flat_map(((key, meaning)) => [
+    tui.Run { text: " {key} ", style: Style { bold: true } },
+    tui.Run { text: "{meaning} ", style: muted },
+  ])
+  ui.styled_text(runs)
+}
+
 fn command_for(key: tui.Key, system_width: Size) -> Command? {
   match key {
     :left => :step(-1)
@@ -123,6 +161,7 @@ fn command_for(key: tui.Key, system_width: Size) -> Command? {
     :char('c') => :complete
     :char('u') => :undo
     :char('r') => :redo
+    :char(' ') => :toggle_rehearsal
     :backspace => :delete_previous
     :char(other) => :enter(:stroke(try other.to_digit(10)))
     else => none

@@ -19,9 +19,9 @@ fn frame_after(keys: Str, size: (Int, Int) = (80, 24)) -> tui.Frame {
   render(edit session, edit app)
 }
 
-// The rest of each row that begins with `label`, with single spaces between its words.
+// The rest of each row of the sheet that begins with `label`, with single spaces between its words.
 fn rows_after(keys: Str, label: Str) -> List<Text> {
-  frame_after(keys).text().lines().filter_map(line => {
+  frame_after(keys).text().cut_text("─".repeat(80)).0.lines().filter_map(line => {
     (try line.trim_start().strip_prefix(label)).words().list().join(" ")
   })
 }
@@ -106,6 +106,26 @@ test "u undoes a whole completion, and r redoes it unless something else has cha
   expect rows_after("5454cu", "Sangsih") == [". . . ."]
   expect rows_after("5454cur", "Sangsih") == [". 4 . 4"]
   expect rows_after("123uu7r", "Melody") == ["1 7 ↺"]
+}
+
+test "the instruments show what each player does at the cursor, and has to remember" {
+  screen = frame_after("54-54-54.c{home}{right}").text()
+  expect screen.contains("Polos     1  2  3  4  x  6  7  8  9 10   damp 5 ")
+  expect screen.contains("Sangsih   1  2  3 ▐█▌ 5  6  7  8  9 10   strike 4 ")
+  expect screen.contains("remember 3 of 9") and screen.contains("remember 6 of 9")
+  expect frame_after("4-{left}").text().contains("let 4 ring")
+}
+
+test "a rehearsal goes round the cycle until another key is pressed" {
+  var app = App.new(Score {}), session = ui.Session.new((80, 24)), heard = ""
+  session.send_keys("123 ")
+  for beat in 0..7 {
+    if beat == 4 { session.send_keys("p") }
+    heard.add(ui.highlighted_text(render(edit session, edit app)).trim())
+    session.advance(rehearsal_pulse)
+  }
+
+  expect heard == "1231222"
 }
 
 test "a screen of any size can be drawn" (columns: u8, rows: u8) {
