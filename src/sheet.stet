@@ -127,20 +127,10 @@ fn draw_brackets(edit frame: Frame, system: System, part: Part) {
     if cell.times == 1 or first_shown >= min(end, system.end) { continue }
 
     for at in first_shown..min(end, system.end) {
-      edge = if at == start {
-        opening
-      } else if (at - start) % cell.signs.size == 0 {
-        tick
-      } else {
-        "─"
-      }
-
-      frame.put(
-        system.column(at),
-        row,
-        "{edge}──{if at + 1 == end { closing } else { "─" }}",
-        style,
-      )
+      starts_over = cell.signs.size > 1 and (at - start) % cell.signs.size == 0
+      left = if at == start { opening } else if starts_over { tick } else { "─" }
+      right = if at + 1 == end { closing } else { "─" }
+      frame.put(system.column(at), row, "{left}──{right}", style)
     }
 
     if first_shown == start {

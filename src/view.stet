@@ -39,7 +39,7 @@ const dividing_keys = [
 // This runs again after every key or timer, so the state changes only inside a handler.
 pub fn show(edit app: App, saving: SaveStatus) {
   ui.with_size((columns, _) => {
-    title_line(saving)
+    title_line(app, saving)
     limits_line(app.score)
     ui.canvas((edit frame) => sheet.draw(edit frame, app))
     ui.separator()
@@ -59,11 +59,13 @@ pub fn show(edit app: App, saving: SaveStatus) {
   if ui.is_pressed(:char('q')) { ui.quit() }
 }
 
-fn title_line(saving: SaveStatus) {
+fn title_line(app: App, saving: SaveStatus) {
   ui.row(padding: (1, 0), () => {
     match saving {
       :saved | :waiting => {
         ui.label("Two Players, One Melody", style: Style { bold: true }, width: :fill)
+        size = app.score.pulses.size
+        if app.cursor < size { ui.label("Pulse {app.cursor + 1} of {size}   ") }
         ui.label(if saving is :saved { "Saved" } else { "Saving" }, style: muted)
       }
       :changed_elsewhere => {

@@ -48,6 +48,7 @@ test "a long melody is wrapped, and Page Up goes to the system above" {
 
 test "the page follows the cursor" {
   expect ui.highlighted_text(frame_after("{"1".repeat(400)}7{left}")).trim() == "7"
+  expect frame_after("{"1".repeat(400)}{home}{right}").text().contains("Pulse 2 of 400")
 }
 
 test "a new note waits in the polos lane, and one that's moved is pinned" {
@@ -96,6 +97,10 @@ test "c says so when no division fits, and moves nothing" {
 test "repeated cells are bracketed beside each lane" {
   expect rows_after("54545434c", "repeat")
     == ["╭×3─────┬───────┬──────╮", "╰×4─────┴───────┴───────┴──────╯"]
+}
+
+test "a run of one sign has no ticks" {
+  expect rows_after("1234", "repeat") == ["", "╰×4────────────╯"]
 }
 
 test "a bracket carries on into the next system" {
