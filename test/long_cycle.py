@@ -1,0 +1,57 @@
+#!/usr/bin/env python3
+"""Completes long cycles in the built program, and checks the saved parts with none of its code."""
+import fcntl, os, pty, random, re, signal, struct, sys, termios, time
+
+# The longest gong cycles have about a thousand pulses.
+PULSES = int(sys.argv[1]) if len(sys.argv) > 1 else 2048
+
+
+def complete_on_terminal(path):
+    child, terminal = pty.fork()
+    if child == 0:
+        os.execve(os.environ["PROGRAM"], ["kotekan", path], {**os.environ, "TERM": "xterm"})
+    fcntl.ioctl(terminal, termios.TIOCSWINSZ, struct.pack("HHHH", 24, 80, 0, 0))
+    output = b""
+    while b"Melody" not in output:
+        output += os.read(terminal, 65536)
+    os.write(terminal, b"cq")
+    try:
+        while os.read(terminal, 65536):
+            pass
+    except OSError:  # Linux reports the end of a terminal's output as an error.
+        pass
+    assert os.waitpid(child, 0)[1] == 0
+
+
+def written_out(text, heading):
+    section = re.search(heading + r":([^:]*?)\w+:", text).group(1)
+    return re.sub(r"\[([^]]*)\]x(\d+)", lambda m: (m[1] + " ") * int(m[2]), section).split()
+
+
+def check(name, melody, strokes, leap):
+    with open("long.txt", "w") as file:
+        signs = " ".join(melody)
+        file.write(f"strokes: {strokes} leap: {leap} melody: {signs} polos: {signs} ")
+        file.write(f"sangsih: [.]x{len(melody)} pinned: 1")
+    start = time.time()
+    complete_on_terminal("long.txt")
+    print(f"{name}: {time.time() - start:.2f} s")
+
+    with open("long.txt") as file:
+        text = re.sub("#.*", "", file.read())
+    parts = [written_out(text, "polos"), written_out(text, "sangsih")]
+    assert [set(pair) - {"."} for pair in zip(*parts)] == [{key} for key in melody]
+    assert parts[0][0] == melody[0], "the pinned note moved"
+    for part in parts:
+        twice = part + part
+        runs = "".join(" " if sign == "." else "x" for sign in twice).split()
+        assert "." in part and all(len(run) <= strokes for run in runs)
+        keys = [int(sign) for sign in twice if sign != "."]
+        assert all(abs(a - b) <= leap for a, b in zip(keys, keys[1:]))
+
+
+signal.alarm(120)
+random.seed(1)
+check("a repeated figure", list("34534534") * (PULSES // 8), 2, 1)
+check("one key", ["5"] * PULSES, 3, 0)
+check("any key, loose limits", [str(random.randint(1, 10)) for _ in range(PULSES)], PULSES, 9)
