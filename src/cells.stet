@@ -64,24 +64,47 @@ data Plan { length: Size = 1, times: Size = 1, signs: Size = 0, brackets: Size =
 fn plan(signs: [Sign]) -> List<Plan> {
   var plans = List.filled(signs.size + 1, Plan {})
 
-  // For each length, how many signs running from `at` come again that much later.
-  var echoes = List.filled(signs.size, 0)
-  for at in reverse 0..signs.size {
-    var best = Plan { signs: plans[at + 1].signs + 1, brackets: plans[at + 1].brackets }
-    for length in 1..signs.size - at {
-      echoes[length] = if signs[at] == signs[at + length] { echoes[length] + 1 } else { 0 }
-      if echoes[length] < length { continue }
+  // This runs after every edit, and bytes compare much faster than signs.
+  codes = signs.map(sign => code_of(sign))
 
-      for times in 2..=echoes[length] / length + 1 {
-        if length * times < min_bracketed_pulses { continue }
-        rest = plans[at + length * times]
-        candidate = Plan { length, times, signs: rest.signs + length, brackets: rest.brackets + 1 }
-        if (candidate.signs, candidate.brackets) <= (best.signs, best.brackets) { best = candidate }
-      }
+  // For each length, how many signs running from `at` come again that much later.
+  var echoes = List.filled(signs.size / 2 + 1, 0)
+  for at in reverse 0..signs.size {
+    ahead = codes[at..]
+    for length in 1..min(ahead.size, echoes.size) {
+      echoes[length] = (echoes[length] + 1) * Int(ahead[0] == ahead[length])
     }
 
-    plans[at] = best
+    plans[at] = best_plan(plans[at..], echoes[..=ahead.size / 2])
   }
 
   plans
+}
+
+// `plans` has the plan for each later pulse, by its distance from this one.
+fn best_plan(plans: [Plan], echoes: [Int]) -> Plan {
+  var best = Plan { signs: plans[1].signs + 1, brackets: plans[1].brackets }
+
+  // A cell that fits twice into the repeats of a shorter one is just several of that one.
+  var covered = 0
+  for length in 1..echoes.size {
+    if echoes[length] < length or 2 * length <= covered { continue }
+    covered = length + echoes[length]
+
+    for times in max(2, min_bracketed_pulses.ceil_div(length))..=covered / length {
+      rest = plans[length * times]
+      candidate = Plan { length, times, signs: rest.signs + length, brackets: rest.brackets + 1 }
+      if (candidate.signs, candidate.brackets) <= (best.signs, best.brackets) { best = candidate }
+    }
+  }
+
+  best
+}
+
+fn code_of(sign: Sign) -> u8 {
+  match sign {
+    :stroke(key) => u8(key)
+    :hold => 11
+    :rest => 0
+  }
 }
