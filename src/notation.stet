@@ -160,7 +160,9 @@ type Sections { by_heading: Map<Heading, List<Text>> }
 
 fn Sections.of(text: Str) -> Sections {
   var by_heading = Map<Heading, List<Text>>(), current: Heading? = none
-  for line in text.lines() {
+
+  // Some editors put a byte-order mark at the start.
+  for line in text.trim_prefix("\u{feff}").lines() {
     for word in line.cut('#').0.words() {
       if word.strip_suffix(":") is some(name) and Heading.from_name(name) is some(heading) {
         if by_heading.has(heading) { fail Problem.repeated(heading) }

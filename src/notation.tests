@@ -29,6 +29,7 @@ test "each part is written with its repeated cells bracketed" {
 
 test "a file is read, however its lines are laid out" {
   expect read(sample) == sample_score()
+  expect read("\u{feff}{sample}") == sample_score()
   expect read(sample.replace("\n", " # a remark\r\n")) == sample_score()
   expect read(sample.replace("\n", " ")) == sample_score()
 }
