@@ -103,7 +103,7 @@ fn status_line(app: App) {
     some(:completed(0)) => ("Complete. No note had to move.", success)
     some(:completed(moved)) => ("Complete. {moved.with_noun("note", "notes")} moved.", success)
     some(:no_fit(:stuck_at(at))) =>
-      ("No division fits as far as pulse {at + 1}. Free a pin or loosen a limit.", warning)
+      ("No division fits pulses 1 to {at + 1}. Free a pin or loosen a limit.", warning)
     some(:no_fit(:cannot_repeat)) =>
       ("No division fits where the cycle starts again. Free a pin or loosen a limit.", warning)
   }

@@ -88,7 +88,7 @@ test "c completes the division around the pins" {
 }
 
 test "c says so when no division fits, and moves nothing" {
-  expect frame_after("159.c").text().contains("No division fits as far as pulse 3.")
+  expect frame_after("159.c").text().contains("No division fits pulses 1 to 3.")
   expect ui.highlighted_text(frame_after("159.c")).trim() == "9"
   expect rows_after("159.c", "Sangsih") == [". . . ."]
   expect frame_after("123[c").text().contains("No division fits where the cycle starts again.")
