@@ -19,3 +19,25 @@
    changes nothing.
 5. A part with its brackets written out is exactly the part that I made.
 6. What I saved comes back as I left it, and a file that isn't mine to replace is left alone.
+
+## Other rules
+- Both players have the same limits. They start at 2 strokes in a row and leaps of 3 keys.
+- Strokes are in a row when they're on adjacent pulses, so a hold or a rest ends the run. A player
+  who strikes on every pulse never pauses, and so breaks any limit.
+- A key is damped on the first pulse that neither holds it nor has the same player strike it again.
+- A hold at the start of the cycle continues its last note. A hold after a rest is silence, and both
+  parts write it as a rest.
+- Typing replaces the pulse at the cursor. A note whose key is corrected keeps its lane and its pin.
+  Pasted text is ignored.
+- Completion may move any unpinned note, even if the division already fits. It prefers the fewest
+  notes for both players, then the least effort (small leaps, few strokes in a row), then polos on
+  the odd-numbered pulses. It doesn't try for repeated cells.
+- When nothing fits even the first pulses, the cursor goes to the pulse at which that becomes so.
+- A bracket covers a cell that's repeated at once, over four pulses or more. Brackets don't nest, or
+  cross the end of the cycle. "Remember 8 of 16" counts the signs in the bracketed part.
+- Parts that break the limits are still saved, with a comment that says so.
+- A file may be edited by hand, but it's refused unless its parts make its melody. The next change
+  rewrites it, without any comments that were added. A missing or blank file starts a new score.
+- If something else changes the file, saving stops until `O` overwrites it. Any other failed save is
+  shown and tried again. Work that's still unsaved at the end is printed, and the exit code is 1.
+- Ctrl-C and signals save the work too. Undo doesn't reach back into an earlier run.
