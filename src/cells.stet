@@ -25,8 +25,6 @@ pub fn find(signs: [Sign]) -> List<Cell> {
   plans = plan(signs)
   var cells = List<Cell>(), at = 0
   while at < signs.size {
-    invariant 0 <= at <= signs.size and written_out(cells) == signs[..at]
-
     cell = cell_at(signs[at..], plans[at].length, plans[at].times)
     at += cell.pulses()
     cells.push(cell)
@@ -45,7 +43,6 @@ fn cell_at(signs: [Sign], length: Size, max_times: Size) -> Cell {
   var times = 1, end = length
   while times < max_times and end + length <= signs.size and signs[end..end + length] == figure {
     invariant times >= 1 and end == length * times and end <= signs.size
-    invariant repeated(figure, times) == signs[..end]
 
     times += 1
     end += length

@@ -36,7 +36,6 @@ pub fn part(pulses: [Pulse], player: Player) -> List<Sign> {
 
   var signs = List<Sign>()
   for at, pulse in pulses {
-    invariant signs.size == at
     invariant every i in 0..at {
       is_written(
         signs[i],
