@@ -62,6 +62,14 @@ pub fn wide_leap(signs: [Sign], at: Size, limit: Size) -> Leap? {
   require at < signs.size
   claim (result is not none) == breaks_leap_limit(signs, at, limit)
 
+  // The keys that are named are those of this stroke and of the last.
+  claim if result is some(leap) {
+    signs[at] == :stroke(leap.to) and any time in at - signs.size..at {
+      sign_at(signs, time) == :stroke(leap.from)
+        and every between in time + 1..at { sign_at(signs, between) is not :stroke(_) }
+    }
+  }
+
   :stroke(to) = signs[at] else return none
   for distance in 1..signs.size + 1 {
     invariant every time in at - distance + 1..at { sign_at(signs, time) is not :stroke(_) }
@@ -89,6 +97,12 @@ pub fn flagged_pulses(score: Score) -> List<Size> {
     result.has(at) == any player: Player {
       is_flagged(parts.part(score.pulses, player), at, score.limits)
     }
+  }
+
+  // Each is in the cycle and is listed once, so the list can be counted and stepped through.
+  claim every at in result { at < score.pulses.size }
+  claim every j in 0..result.size {
+    every i in 0..j { result[i] < result[j] }
   }
 
   polos = parts.part(score.pulses, :polos)
