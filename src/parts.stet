@@ -76,6 +76,17 @@ pub proof fn parts_make_the_melody(pulses: [Pulse], at: Size) {
     or (pulses[at] == :hold and polos[before] == :rest and sangsih[before] == :rest)
 }
 
+// **Lanes.** A note is struck by the players that it was given to, and by no other. This doesn't go
+// by `plays`, as `part` and its claim both do.
+pub proof fn notes_are_in_their_lanes(pulses: [Pulse], at: Size) {
+  require at < pulses.size
+
+  claim if pulses[at] is :note(note) {
+    (part(pulses, :polos)[at] == :stroke(note.key)) == (note.lane != :sangsih)
+      and (part(pulses, :sangsih)[at] == :stroke(note.key)) == (note.lane != :polos)
+  }
+}
+
 // The key that's ringing during a pulse.
 pub fn ringing_key(signs: [Sign], at: Size) -> Key? {
   require at < signs.size
