@@ -3,7 +3,7 @@
 import ./completion
 import ./limits
 import ./parts { Part }
-import ./score { Lane, LeapLimit, Player, Score, Sign, StrokeLimit }
+import ./score { Lane, LeapLimit, Note, Player, Score, Sign, StrokeLimit, differs_only_at }
 import ./search { NoFit }
 
 pub type Command =
@@ -48,7 +48,57 @@ pub fn App.new(score: Score) -> App { App { score, parts: parts_of(score) } }
 
 fn parts_of(score: Score) -> List<Part> { Player.all.map(player => Part.of(score.pulses, player)) }
 
+// What a command may do to the score. The claims on `apply` hold each command to its kind.
+type Kind = looks | divides | writes | recalls
+
+spec fn kind_of(command: Command) -> Kind {
+  match command {
+    :step(_) | :go_to_start | :go_to_end | :go_to_next_flag | :toggle_rehearsal => :looks
+    :place(_) | :toggle_pin | :complete => :divides
+    :change_stroke_limit(_) | :change_leap_limit(_) => :divides
+    :enter(_) | :insert_rest | :delete | :delete_previous => :writes
+    :undo | :redo => :recalls
+  }
+}
+
+spec fn has_same_melody(before: Score, after: Score) -> Bool {
+  after.pulses.size == before.pulses.size
+    and every at in 0..before.pulses.size { after.pulses[at].sign() == before.pulses[at].sign() }
+}
+
 pub fn App.apply(edit self, command: Command) {
+  spec was = old @score
+  spec is_at_cursor = command is :place(_) | :toggle_pin
+  claim if kind_of(command) is :looks { @score == was }
+  claim if kind_of(command) is :writes { @score.limits == was.limits }
+  claim if command is :change_stroke_limit(_) | :change_leap_limit(_) {
+    @score.pulses == was.pulses
+  }
+
+  claim if is_at_cursor or command is :enter(_) { differs_only_at(was, @score, old @cursor) }
+  claim if command is :place(lane) and was.pulses.get(old @cursor) is some(:note(note)) {
+    @score.pulses[old @cursor] == :note(Note { key: note.key, lane, is_pinned: true })
+  }
+
+  // **Dividing** never changes the melody. Nor does it move, free or add a pin, unless that's the
+  // note at the cursor and the composer placed or pinned it.
+  claim if kind_of(command) is :divides {
+    has_same_melody(was, @score) and every at in 0..was.pulses.size {
+      (is_at_cursor and at == old @cursor)
+        or @score.pulses[at] == was.pulses[at]
+        or not (was.pulses[at].is_pinned() or @score.pulses[at].is_pinned())
+    }
+  }
+
+  // **Completion** always answers. It keeps the limits, or else says so and changes nothing.
+  claim if command is :complete {
+    @score.limits == was.limits and match @notice {
+      some(:completed(_)) => limits.flagged_pulses(@score).is_empty()
+      some(:no_fit(_)) => @score == was and @past == old @past and @future == old @future
+      none => false
+    }
+  }
+
   before = @version()
   @notice = none
   if command is not :toggle_rehearsal { @is_rehearsing = false }
