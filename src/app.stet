@@ -28,7 +28,8 @@ pub type Command =
 pub type Notice = completed(moved_notes: Size) | no_fit(NoFit)
 
 // The score is shared, since the whole App is copied for every key.
-data Version { score: Frozen<Score>, cursor: Size }
+type Version { score: Frozen<Score>, cursor: Size }
+  claim @cursor <= @score.pulses.size
 
 pub type App {
   pub readonly score: Score,
@@ -43,8 +44,19 @@ pub type App {
   past: List<Version> = [],
   future: List<Version> = [],
 }
+  claim @cursor <= @score.pulses.size
+  // The parts on the screen are never stale. The exceptions are the private steps of `apply`.
+  claim every method except [perform, restore, complete] {
+    if (old self).has_fresh_parts() { @has_fresh_parts() }
+  }
 
-pub fn App.new(score: Score) -> App { App { score, parts: parts_of(score) } }
+spec fn App.has_fresh_parts(self) -> Bool { @parts == parts_of(@score) }
+
+pub fn App.new(score: Score) -> App {
+  claim result.score == score and result.has_fresh_parts()
+
+  App { score, parts: parts_of(score) }
+}
 
 fn parts_of(score: Score) -> List<Part> { Player.all.map(player => Part.of(score.pulses, player)) }
 
@@ -98,6 +110,18 @@ pub fn App.apply(edit self, command: Command) {
       none => false
     }
   }
+
+  // **Undo** brings back the score from before the last change, and redo takes that back.
+  claim if @score != was and command is not :undo {
+    @past.size == old @past.size + 1
+      and (old @past).is_prefix_of(@past)
+      and @past[old @past.size].score.value == was
+  }
+
+  claim if @score == was and kind_of(command) is not :recalls { @past == old @past }
+  claim if command is :undo { @score == ((old @past).last()?.score.value else was) }
+  claim if command is :undo and @score != was { @future.last()?.score.value == was }
+  claim if command is :redo { @score == ((old @future).last()?.score.value else was) }
 
   before = @version()
   @notice = none
