@@ -30,8 +30,9 @@
 - Typing replaces the pulse at the cursor. A note whose key is corrected keeps its lane and its pin.
   Pasted text is ignored.
 - Completion may move any unpinned note, even if the division already fits. It prefers the fewest
-  notes for both players, then the least effort (small leaps, few strokes in a row), then polos on
-  the odd-numbered pulses. It doesn't try for repeated cells.
+  notes for both players, then the least effort, then polos on the odd-numbered pulses and sangsih
+  on the others. Effort is the keys that the mallets travel in a cycle, and two more for each stroke
+  that follows the same player's last at once. It doesn't try for repeated cells.
 - When nothing fits even the first pulses, the cursor goes to the pulse at which that becomes so.
 - A bracket covers a cell that's repeated at once, over four pulses or more. Brackets don't nest, or
   cross the end of the cycle. "Remember 8 of 16" counts the signs in the bracketed part.
