@@ -105,3 +105,8 @@ fn code_of(sign: Sign) -> u8 {
     :rest => 0
   }
 }
+
+// `plan` compares the codes in place of the signs, so no two signs may share one.
+claim every first: Sign {
+  every second: Sign { (code_of(first) == code_of(second)) == (first == second) }
+}
