@@ -4,16 +4,16 @@ import ./parts
 import ./score { Key, Limits, Player, Score, Sign }
 
 // The sign at any time in the endless repetition of a cycle, even before time 0.
-spec fn sign_at(signs: [Sign], time: Int) -> Sign { signs[time.floor_mod(signs.size)] }
+pub spec fn sign_at(signs: [Sign], time: Int) -> Sign { signs[time.floor_mod(signs.size)] }
 
 // **Strokes.** The player strikes on this pulse, and on each of the `limit` pulses before it.
-spec fn breaks_stroke_limit(signs: [Sign], at: Int, limit: Int) -> Bool {
+pub spec fn breaks_stroke_limit(signs: [Sign], at: Int, limit: Int) -> Bool {
   every time in at - limit..=at { sign_at(signs, time) is :stroke(_) }
 }
 
 // **Leaps.** The player strikes more than `limit` keys away from their last stroke, which can't be
 // more than a cycle ago.
-spec fn breaks_leap_limit(signs: [Sign], at: Int, limit: Int) -> Bool {
+pub spec fn breaks_leap_limit(signs: [Sign], at: Int, limit: Int) -> Bool {
   signs[at] is :stroke(to) and any time in at - signs.size..at {
     sign_at(signs, time) is :stroke(from)
       and (to - from).abs() > limit

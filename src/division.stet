@@ -1,0 +1,94 @@
+// What it means for a division to fit, said one pulse at a time, as the search meets it. This is
+// all for claims, and none of it is built into the program.
+//
+// Here a division is a list of pulses with their lanes. It may be just the start of a cycle.
+part proofs/division
+
+import ./limits
+import ./parts
+import ./score { Key, Limits, Player, Pulse, Score, Sign, plays }
+
+pub spec fn struck(pulse: Pulse, player: Player) -> Key? {
+  if pulse is :note(note) and plays(player, note.lane) { note.key } else { none }
+}
+
+pub spec fn first_key(pulses: [Pulse], player: Player) -> Key? {
+  decreases pulses.size
+
+  last = pulses.last() else return none
+  first_key(pulses[..pulses.size - 1], player) else struck(last, player)
+}
+
+pub spec fn last_key(pulses: [Pulse], player: Player) -> Key? {
+  claim (result is none) == (first_key(pulses, player) is none)
+
+  last = pulses.last() else return none
+  struck(last, player) else last_key(pulses[..pulses.size - 1], player)
+}
+
+// The player's strokes in a row at the end.
+pub spec fn closing_run(pulses: [Pulse], player: Player) -> Int {
+  claim 0 <= result <= pulses.size
+  claim every at in pulses.size - result..pulses.size { struck(pulses[at], player) is not none }
+  claim result == pulses.size or struck(pulses[pulses.size - result - 1], player) is none
+
+  last = pulses.last() else return 0
+  if struck(last, player) is none { 0 } else { closing_run(pulses[..pulses.size - 1], player) + 1 }
+}
+
+// The same at the start.
+pub spec fn opening_run(pulses: [Pulse], player: Player) -> Int {
+  claim 0 <= result <= pulses.size
+  claim every at in 0..result { struck(pulses[at], player) is not none }
+  claim result == pulses.size or struck(pulses[result], player) is none
+
+  last = pulses.last() else return 0
+  before = opening_run(pulses[..pulses.size - 1], player)
+  if before == pulses.size - 1 and struck(last, player) is not none { before + 1 } else { before }
+}
+
+// The keys from one stroke to the next, or 0 if either is missing.
+pub spec fn distance(from: Key?, to: Key?) -> Int {
+  if from is some(start) and to is some(end) { (end - start).abs() } else { 0 }
+}
+
+// The player can go on from `before` to `pulse`.
+pub spec fn can_play(before: [Pulse], pulse: Pulse, player: Player, limits: Limits) -> Bool {
+  struck(pulse, player) is none
+    or (closing_run(before, player) < limits.strokes
+      and distance(last_key(before, player), struck(pulse, player)) <= limits.leap)
+}
+
+// Both players keep the limits if they play it once through.
+pub spec fn fits_once(pulses: [Pulse], limits: Limits) -> Bool {
+  every at in 0..pulses.size {
+    every player: Player { can_play(pulses[..at], pulses[at], player, limits) }
+  }
+}
+
+// The player can go on from the end to the start.
+pub spec fn can_repeat(pulses: [Pulse], player: Player, limits: Limits) -> Bool {
+  first_key(pulses, player) is none
+    or (closing_run(pulses, player) < pulses.size
+      and closing_run(pulses, player) + opening_run(pulses, player) <= limits.strokes
+      and distance(last_key(pulses, player), first_key(pulses, player)) <= limits.leap)
+}
+
+pub spec fn fits(pulses: [Pulse], limits: Limits) -> Bool {
+  fits_once(pulses, limits) and every player: Player { can_repeat(pulses, player, limits) }
+}
+
+// So the search and the flags on the screen go by the same rule.
+pub proof fn fits_unless_flagged(score: Score) {
+  claim fits(score.pulses, score.limits) == limits.flagged_pulses(score).is_empty()
+
+  player_fits_unless_flagged(parts.part(score.pulses, :polos), score.pulses, :polos, score.limits)
+  player_fits_unless_flagged(
+    parts.part(score.pulses, :sangsih),
+    score.pulses,
+    :sangsih,
+    score.limits,
+  )
+  spec flagged = limits.flagged_pulses(score)
+  prove if not flagged.is_empty() { flagged.has(flagged[0]) }
+}
