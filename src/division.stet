@@ -6,7 +6,29 @@ part proofs/division
 
 import ./limits
 import ./parts
-import ./score { Key, Limits, Player, Pulse, Score, Sign, plays }
+import ./score { Key, Lane, Limits, Note, Player, Pulse, Score, Sign, plays }
+
+// **Pins.** All that completion may change about a pulse is the lane of a note that isn't pinned.
+pub spec fn is_respected(before: Pulse, after: Pulse) -> Bool {
+  after.sign() == before.sign()
+    and after.is_pinned() == before.is_pinned()
+    and (not before.is_pinned() or after == before)
+}
+
+// The pulse, if it's given to this lane. A pinned note stays where it is.
+pub spec fn in_lane(pulse: Pulse, lane: Lane) -> Pulse {
+  if pulse is :note(note) and not note.is_pinned { :note(Note { ..note, lane }) } else { pulse }
+}
+
+// The first pulses, one for each of the lanes.
+pub spec fn with_lanes(pulses: [Pulse], lanes: [Lane]) -> [Pulse] {
+  claim result.size == lanes.size
+  claim every at in 0..min(lanes.size, pulses.size) { result[at] == in_lane(pulses[at], lanes[at]) }
+
+  lane = lanes.last() else return []
+  with_lanes(pulses, lanes[..lanes.size - 1])
+    + [in_lane(pulses.get(lanes.size - 1) else :rest, lane)]
+}
 
 pub spec fn struck(pulse: Pulse, player: Player) -> Key? {
   if pulse is :note(note) and plays(player, note.lane) { note.key } else { none }

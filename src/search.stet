@@ -4,6 +4,11 @@
 // that the rest of the cycle needs to know about a draft is how each player began and how they
 // stand now. So a draft is dropped only when another is at least as good in all of that, and if no
 // draft is left, no division fits.
+part proofs/search
+
+import ./division {
+  can_play, can_repeat, closing_run, distance, fits, fits_once, in_lane, struck, with_lanes,
+}
 import ./score { Key, Lane, Limits, Player, Pulse, Score, plays }
 
 pub type NoFit =
@@ -37,11 +42,20 @@ data Draft {
 
 // Returns a lane for each pulse, which means nothing where there's no note.
 pub fn best_lanes(score: Score) -> List<Lane> {
+  claim if succeeds {
+    result.size == score.pulses.size and fits(with_lanes(score.pulses, result), score.limits)
+  }
+
   var drafts: List<Draft> = [Draft {}], history = List<List<Choice>>()
   for at, pulse in score.pulses {
+    invariant history.size == at and are_traceable(drafts, history, score)
+
+    spec parents = drafts
     drafts = extend_all(drafts, at, pulse, score.limits)
     if drafts.is_empty() { fail NoFit.stuck_at(at) }
+    spec earlier = history
     history.push(drafts.map(draft => draft.choice))
+    proof stay_traceable(parents, earlier, drafts, history, score)
   }
 
   closed = drafts.filter_map(draft => draft.closed(score.pulses.size, score.limits))
@@ -50,8 +64,12 @@ pub fn best_lanes(score: Score) -> List<Lane> {
 }
 
 fn trace_back(history: [List<Choice>], last: Choice) -> List<Lane> {
+  claim result == lanes_to(history, last)
+
   var lanes = List<Lane>(), choice = last
   for at in reverse 0..history.size {
+    invariant lanes_to(history[..at], choice) + lanes.reversed() == lanes_to(history, last)
+
     lanes.push(choice.lane)
     if at > 0 { choice = history[at - 1][choice.parent] }
   }
@@ -60,24 +78,43 @@ fn trace_back(history: [List<Choice>], last: Choice) -> List<Lane> {
 }
 
 fn allowed_lanes(pulse: Pulse) -> List<Lane> {
+  claim every lane: Lane { result.has(lane) == is_allowed(pulse, lane) }
+
   :note(note) = pulse else return [:polos]
   if note.is_pinned { [note.lane] } else { [:polos, :sangsih, :both] }
 }
 
 fn extend_all(drafts: [Draft], at: Size, pulse: Pulse, limits: Limits) -> List<Draft> {
+  claim every next in result { next.follows(drafts, at, pulse, limits) }
+
   lanes = allowed_lanes(pulse)
   var groups = Map<Int, List<Draft>>()
   for parent, draft in drafts {
+    invariant every _, group in groups {
+      every kept in group { kept.follows(drafts, at, pulse, limits) }
+    }
+
     for lane in lanes {
+      invariant every _, group in groups {
+        every kept in group { kept.follows(drafts, at, pulse, limits) }
+      }
+
       next = draft.extended(at, pulse, Choice { lane, parent }, limits) else continue
-      edit rivals = groups.get_or_insert(next.keys_code(), [])
-      if rivals.any(rival => rival.is_as_good_as(next)) { continue }
-      rivals.retain(rival => not next.is_as_good_as(rival))
-      rivals.push(next)
+      prove next.follows(drafts, at, pulse, limits)
+      keep_the_best(edit groups.get_or_insert(next.keys_code(), []), next)
     }
   }
 
-  groups.values().join([])
+  groups.values().flatten()
+}
+
+// Adds a draft to those with the same keys, and drops any that another is as good as.
+fn keep_the_best(edit rivals: List<Draft>, next: Draft) {
+  claim every kept in rivals { kept == next or (old rivals).has(kept) }
+
+  if rivals.any(rival => rival.is_as_good_as(next)) { return }
+  rivals.retain(rival => not next.is_as_good_as(rival))
+  rivals.push(next)
 }
 
 // Two drafts have the same code if their players began on the same keys, and are now on the same.
@@ -100,6 +137,11 @@ fn Draft.is_as_good_as(self, other: Draft) -> Bool {
 
 // Returns none if the choice would break a limit.
 fn Draft.extended(self, at: Size, pulse: Pulse, choice: Choice, limits: Limits) -> Draft? {
+  claim if result is some(next) { next.choice == choice }
+  claim if is_allowed(pulse, choice.lane) and result is some(next) {
+    next.extends(self, at, pulse, limits)
+  }
+
   var next = Draft { ..self, choice }
   if choice.lane is :both { next.cost.doubled_notes += 1 }
   for player in Player.all {
@@ -118,6 +160,13 @@ fn Draft.extended(self, at: Size, pulse: Pulse, choice: Choice, limits: Limits) 
 
 // Joins the end of a cycle of `size` pulses to its start. Returns none if that breaks a limit.
 fn Draft.closed(self, size: Size, limits: Limits) -> Draft? {
+  claim if result is some(closed) { closed.choice == @choice }
+  claim every whole: List<Pulse> {
+    if whole.size == size and @describes(whole) and result is not none {
+      every player: Player { can_repeat(whole, player, limits) }
+    }
+  }
+
   var closed = self
   for hand in @hands {
     first_key = hand.first_key else continue

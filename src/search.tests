@@ -1,5 +1,5 @@
 // Compares the search with a model that tries every division. The model goes by NOTES.md, and
-// shares no code with the search.
+// shares no code with the search or with its claims.
 import random
 import ./samples { pulses_of }
 import ./score { Note }
@@ -58,7 +58,7 @@ fn Division.rank(self) -> (Int, Int, Int) {
   (@pulses.count(pulse => pulse is :note(note) and note.lane is :both), effort, against_custom)
 }
 
-fn in_lane(pulse: Pulse, lane: Lane) -> Pulse {
+fn given_to(pulse: Pulse, lane: Lane) -> Pulse {
   if pulse is :note(note) { :note(Note { ..note, lane }) } else { pulse }
 }
 
@@ -69,7 +69,7 @@ fn by_trying_all(score: Score) -> Outcome {
   for at, pulse in score.pulses {
     is_free = pulse is :note(note) and not note.is_pinned
     options: List<Pulse> = if is_free {
-      Lane.all.map(lane => in_lane(pulse, lane))
+      Lane.all.map(lane => given_to(pulse, lane))
     } else {
       [pulse]
     }
@@ -87,7 +87,7 @@ fn by_trying_all(score: Score) -> Outcome {
 fn by_search(score: Score) -> Outcome {
   lanes = best_lanes(score) catch reason { return :refused(reason) }
   found = Division {
-    pulses: List.filled_by(lanes.size, at => in_lane(score.pulses[at], lanes[at])),
+    pulses: List.filled_by(lanes.size, at => given_to(score.pulses[at], lanes[at])),
   }
 
   expect lanes.size == score.pulses.size and found.fits(score.limits, repeats: true)
@@ -135,7 +135,8 @@ test "a long cycle that has a division gets one that's at least as easy" (seed: 
   var rng = random.new(seed)
   known = random_division(edit rng, 8 + rng.below(25))
   limits = known.needs(repeats: true) else return
-  pulses = known.pulses.map(pulse => if pulse.is_pinned() { pulse } else { in_lane(pulse, :polos) })
+  pulses =
+    known.pulses.map(pulse => if pulse.is_pinned() { pulse } else { given_to(pulse, :polos) })
   expect by_search(Score { pulses, limits }) is :divided(rank) and rank <= known.rank()
 }
 

@@ -1,0 +1,102 @@
+// Each draft stands for a division of the pulses so far, which its choices lead back to.
+part of search
+
+spec fn is_allowed(pulse: Pulse, lane: Lane) -> Bool {
+  if pulse is :note(note) { not note.is_pinned or lane == note.lane } else { lane == :polos }
+}
+
+spec fn Hand.describes(self, start: [Pulse], player: Player) -> Bool {
+  @first_key == division.first_key(start, player)
+    and @last_key == division.last_key(start, player)
+    and @opening_run == division.opening_run(start, player)
+    and @run == closing_run(start, player)
+}
+
+spec fn Draft.describes(self, start: [Pulse]) -> Bool {
+  @hands[0].describes(start, :polos) and @hands[1].describes(start, :sangsih)
+}
+
+// This draft is what `parent` becomes with one more pulse, which keeps the limits.
+spec fn Draft.extends(self, parent: Draft, at: Int, pulse: Pulse, limits: Limits) -> Bool {
+  every longer: List<Pulse> {
+    if longer.size == at + 1
+        and longer[at] == in_lane(pulse, @choice.lane)
+        and parent.describes(longer[..at]) {
+      @describes(longer)
+        and can_play(longer[..at], longer[at], :polos, limits)
+        and can_play(longer[..at], longer[at], :sangsih, limits)
+    }
+  }
+}
+
+spec fn Draft.follows(self, parents: [Draft], at: Int, pulse: Pulse, limits: Limits) -> Bool {
+  opaque
+  parents.get(@choice.parent) is some(parent) and @extends(parent, at, pulse, limits)
+}
+
+// The lanes that lead to a choice for the last pulse of the history.
+spec fn lanes_to(history: [List<Choice>], last: Choice) -> [Lane] {
+  claim result.size == history.size
+
+  if history.is_empty() { return [] }
+  earlier = history[..history.size - 1]
+  lanes_to(earlier, earlier.last()?.get(last.parent) else last) + [last.lane]
+}
+
+spec fn Draft.is_traceable(self, history: [List<Choice>], score: Score) -> Bool {
+  start = with_lanes(score.pulses, lanes_to(history, @choice))
+  @describes(start) and fits_once(start, score.limits)
+}
+
+spec fn are_traceable(drafts: [Draft], history: [List<Choice>], score: Score) -> Bool {
+  every index in 0..drafts.size {
+    drafts[index].is_traceable(history, score)
+      and if history.last() is some(row) { row.get(index) == drafts[index].choice }
+  }
+}
+
+proof fn stays_traceable(
+  parent: Draft,
+  earlier: [List<Choice>],
+  next: Draft,
+  history: [List<Choice>],
+  score: Score,
+) {
+  spec at = earlier.size
+
+  require at < score.pulses.size, history.size == at + 1, history[..at] == earlier
+  require parent.is_traceable(earlier, score),
+    next.extends(parent, at, score.pulses[at], score.limits)
+  require if earlier.last() is some(row) { row.get(next.choice.parent) == parent.choice }
+
+  claim next.is_traceable(history, score)
+
+  spec start = with_lanes(score.pulses, lanes_to(earlier, parent.choice))
+  spec longer = with_lanes(score.pulses, lanes_to(history, next.choice))
+  prove lanes_to(history, next.choice) == lanes_to(earlier, parent.choice) + [next.choice.lane]
+  prove longer[..at] == start and longer[at] == in_lane(score.pulses[at], next.choice.lane)
+  prove next.describes(longer)
+  prove every player: Player { can_play(longer[..at], longer[at], player, score.limits) }
+  prove every i in 0..at { longer[..i] == start[..i] and longer[i] == start[i] }
+}
+
+proof fn stay_traceable(
+  parents: [Draft],
+  earlier: [List<Choice>],
+  drafts: [Draft],
+  history: [List<Choice>],
+  score: Score,
+) {
+  spec at = earlier.size
+
+  require at < score.pulses.size, history == earlier + [drafts.map(draft => draft.choice)]
+  require are_traceable(parents, earlier, score)
+  require every next in drafts { next.follows(parents, at, score.pulses[at], score.limits) }
+
+  claim are_traceable(drafts, history, score)
+
+  prove every next in drafts { next.is_traceable(history, score) } by {
+    prove next.follows(parents, at, score.pulses[at], score.limits)
+    stays_traceable(parents[next.choice.parent], earlier, next, history, score)
+  }
+}
