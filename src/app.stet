@@ -1,6 +1,7 @@
 // The state of the editor, and what the composer can do to it. This module knows nothing about the
 // screen or the keyboard.
 import ./completion
+import ./division { is_fitting_division }
 import ./limits
 import ./parts { Part }
 import ./score { Lane, LeapLimit, Note, Player, Score, Sign, StrokeLimit, differs_only_at }
@@ -109,6 +110,12 @@ pub fn App.apply(edit self, command: Command) {
       some(:no_fit(_)) => @score == was and @past == old @past and @future == old @future
       none => false
     }
+  }
+
+  // It says that no division fits only if that's so.
+  claim if @notice is some(:no_fit(reason)) {
+    search.is_why_nothing_fits(reason, was)
+      and every other: Score { not is_fitting_division(other, was) }
   }
 
   // **Undo** brings back the score from before the last change, and redo takes that back.

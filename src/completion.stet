@@ -1,6 +1,6 @@
 // Completes a partly divided passage. The search only proposes lanes, and this module decides what
 // may be done with them.
-import ./division { in_lane, is_respected, with_lanes }
+import ./division { fits, in_lane, is_fitting_division, is_respected, with_lanes }
 import ./limits
 import ./score { Lane, Note, Pulse, Score }
 import ./search
@@ -14,6 +14,19 @@ pub fn completed(score: Score) -> Score {
   }
 
   claim if succeeds { limits.flagged_pulses(result).is_empty() }
+
+  // **No false refusal.** It fails only if there's no division that fits.
+  claim if fails {
+    every other: Score { not is_fitting_division(other, score) }
+  }
+
+  claim if fails reason { search.is_why_nothing_fits(reason, score) }
+
+  prove every other: Score {
+    fits(other.pulses, other.limits) == limits.flagged_pulses(other).is_empty()
+  } by {
+    division.fits_unless_flagged(other)
+  }
 
   lanes = search.best_lanes(score)
   pulses = List.filled_by(score.pulses.size, at => moved(score.pulses[at], lanes[at]))

@@ -100,6 +100,27 @@ pub spec fn fits(pulses: [Pulse], limits: Limits) -> Bool {
   fits_once(pulses, limits) and every player: Player { can_repeat(pulses, player, limits) }
 }
 
+// `start` divides the first pulses of the score, or all of them, and respects their pins.
+pub spec fn divides(start: [Pulse], score: Score) -> Bool {
+  start.size <= score.pulses.size
+    and every at in 0..start.size { is_respected(score.pulses[at], start[at]) }
+}
+
+// Some division of this many pulses keeps the pins, and the limits once through.
+pub spec fn can_reach(score: Score, size: Int) -> Bool {
+  any start: List<Pulse> {
+    start.size == size and divides(start, score) and fits_once(start, score.limits)
+  }
+}
+
+// **A division that fits** has the score's melody, pins and limits, and no stroke of it is flagged.
+pub spec fn is_fitting_division(other: Score, score: Score) -> Bool {
+  other.limits == score.limits
+    and other.pulses.size == score.pulses.size
+    and divides(other.pulses, score)
+    and limits.flagged_pulses(other).is_empty()
+}
+
 // So the search and the flags on the screen go by the same rule.
 pub proof fn fits_unless_flagged(score: Score) {
   claim fits(score.pulses, score.limits) == limits.flagged_pulses(score).is_empty()

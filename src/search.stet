@@ -7,13 +7,24 @@
 part proofs/search
 
 import ./division {
-  can_play, can_repeat, closing_run, distance, fits, fits_once, in_lane, struck, with_lanes,
+  can_play, can_reach, can_repeat, closing_run, distance, divides, is_respected, fits, fits_once,
+  in_lane, struck, with_lanes,
 }
 import ./score { Key, Lane, Limits, Player, Pulse, Score, plays }
 
 pub type NoFit =
   | stuck_at(Size)  // Nothing fits even as far as this pulse.
   | cannot_repeat   // Something fits once through, but not into the next cycle.
+
+// The pulse that's named is the first that no division gets through. If none is named, some
+// division gets to the end.
+pub spec fn is_why_nothing_fits(reason: NoFit, score: Score) -> Bool {
+  match reason {
+    :stuck_at(at) =>
+      at < score.pulses.size and can_reach(score, at) and not can_reach(score, at + 1)
+    :cannot_repeat => can_reach(score, score.pulses.size)
+  }
+}
 
 // How one player's part has gone so far. The runs count strokes in a row, at its start and its end.
 data Hand { first_key: Key? = none, last_key: Key? = none, opening_run: Size = 0, run: Size = 0 }
@@ -46,18 +57,30 @@ pub fn best_lanes(score: Score) -> List<Lane> {
     result.size == score.pulses.size and fits(with_lanes(score.pulses, result), score.limits)
   }
 
+  claim every whole: List<Pulse> {
+    if whole.size == score.pulses.size and divides(whole, score) and fits(whole, score.limits) {
+      succeeds
+    }
+  }
+
+  claim if fails reason { is_why_nothing_fits(reason, score) }
+
   var drafts: List<Draft> = [Draft {}], history = List<List<Choice>>()
   for at, pulse in score.pulses {
     invariant history.size == at and are_traceable(drafts, history, score)
+    invariant not drafts.is_empty() and misses_nothing(drafts, at, score)
 
     spec parents = drafts
+    proof reaches(drafts[0], history, score)
     drafts = extend_all(drafts, at, pulse, score.limits)
+    proof still_misses_nothing(parents, drafts, at, score)
     if drafts.is_empty() { fail NoFit.stuck_at(at) }
     spec earlier = history
     history.push(drafts.map(draft => draft.choice))
     proof stay_traceable(parents, earlier, drafts, history, score)
   }
 
+  proof reaches(drafts[0], history, score)
   closed = drafts.filter_map(draft => draft.closed(score.pulses.size, score.limits))
   best = closed.min_by(draft => draft.cost) else fail NoFit.cannot_repeat
   trace_back(history, best.choice)
@@ -86,31 +109,55 @@ fn allowed_lanes(pulse: Pulse) -> List<Lane> {
 
 fn extend_all(drafts: [Draft], at: Size, pulse: Pulse, limits: Limits) -> List<Draft> {
   claim every next in result { next.follows(drafts, at, pulse, limits) }
+  claim every longer: List<Pulse> {
+    if has_next_pulse(longer, at, pulse, limits) and has_match(drafts, longer[..at]) {
+      has_match(result, longer)
+    }
+  }
 
   lanes = allowed_lanes(pulse)
   var groups = Map<Int, List<Draft>>()
   for parent, draft in drafts {
-    invariant every _, group in groups {
-      every kept in group { kept.follows(drafts, at, pulse, limits) }
-    }
+    invariant are_grouped(groups) and all_follow(groups, drafts, at, pulse, limits)
+    invariant have_tried(groups, drafts[..parent], lanes, at, pulse, limits)
 
-    for lane in lanes {
-      invariant every _, group in groups {
-        every kept in group { kept.follows(drafts, at, pulse, limits) }
-      }
+    for tried, lane in lanes {
+      invariant are_grouped(groups) and all_follow(groups, drafts, at, pulse, limits)
+      invariant have_tried(groups, drafts[..parent], lanes, at, pulse, limits)
+      invariant have_tried(groups, [draft], lanes[..tried], at, pulse, limits)
 
       next = draft.extended(at, pulse, Choice { lane, parent }, limits) else continue
       prove next.follows(drafts, at, pulse, limits)
-      keep_the_best(edit groups.get_or_insert(next.keys_code(), []), next)
+      add_to_group(edit groups, next)
     }
   }
 
   groups.values().flatten()
 }
 
+fn add_to_group(edit groups: Map<Int, List<Draft>>, next: Draft) {
+  proved require are_grouped(groups)
+  claim are_grouped(groups)
+  claim every code, group in groups {
+    every kept in group {
+      kept == next or ((old groups).get(code) is some(before) and before.has(kept))
+    }
+  }
+
+  claim every start: List<Pulse> {
+    if is_matched_in(old groups, start) or next.matches(start) { is_matched_in(groups, start) }
+  }
+
+  keep_the_best(edit groups.get_or_insert(next.keys_code(), []), next)
+}
+
 // Adds a draft to those with the same keys, and drops any that another is as good as.
 fn keep_the_best(edit rivals: List<Draft>, next: Draft) {
+  proved require every rival in rivals { rival.has_same_keys(next) }
   claim every kept in rivals { kept == next or (old rivals).has(kept) }
+  claim every start: List<Pulse> {
+    if has_match(old rivals, start) or next.matches(start) { has_match(rivals, start) }
+  }
 
   if rivals.any(rival => rival.is_as_good_as(next)) { return }
   rivals.retain(rival => not next.is_as_good_as(rival))
@@ -119,6 +166,8 @@ fn keep_the_best(edit rivals: List<Draft>, next: Draft) {
 
 // Two drafts have the same code if their players began on the same keys, and are now on the same.
 fn Draft.keys_code(self) -> Int {
+  claim result == code_of_keys(self)
+
   var code = 0
   for hand in @hands {
     code = code << 8 | (hand.first_key else 0) << 4 | (hand.last_key else 0)
@@ -129,6 +178,10 @@ fn Draft.keys_code(self) -> Int {
 
 // For drafts with the same keys: whatever can follow `other` can follow this one, at no more cost.
 fn Draft.is_as_good_as(self, other: Draft) -> Bool {
+  claim every start: List<Pulse> {
+    if result and @has_same_keys(other) and other.matches(start) { @matches(start) }
+  }
+
   @cost <= other.cost and Player.all.all(player => {
     (mine, theirs) = (@hands[Int(player)], other.hands[Int(player)])
     mine.run <= theirs.run and mine.opening_run <= theirs.opening_run
@@ -140,6 +193,14 @@ fn Draft.extended(self, at: Size, pulse: Pulse, choice: Choice, limits: Limits) 
   claim if result is some(next) { next.choice == choice }
   claim if is_allowed(pulse, choice.lane) and result is some(next) {
     next.extends(self, at, pulse, limits)
+  }
+
+  claim every longer: List<Pulse> {
+    if has_next_pulse(longer, at, pulse, limits)
+        and lane_of(longer[at]) == choice.lane
+        and @matches(longer[..at]) {
+      result is some(next) and next.matches(longer)
+    }
   }
 
   var next = Draft { ..self, choice }
@@ -165,6 +226,10 @@ fn Draft.closed(self, size: Size, limits: Limits) -> Draft? {
     if whole.size == size and @describes(whole) and result is not none {
       every player: Player { can_repeat(whole, player, limits) }
     }
+  }
+
+  claim every whole: List<Pulse> {
+    if whole.size == size and @matches(whole) and fits(whole, limits) { result is not none }
   }
 
   var closed = self

@@ -100,3 +100,128 @@ proof fn stay_traceable(
     stays_traceable(parents[next.choice.parent], earlier, next, history, score)
   }
 }
+
+// A traceable draft is a division that gets this far.
+proof fn reaches(draft: Draft, history: [List<Choice>], score: Score) {
+  require history.size <= score.pulses.size, draft.is_traceable(history, score)
+  claim can_reach(score, history.size)
+
+  spec start = with_lanes(score.pulses, lanes_to(history, draft.choice))
+  prove divides(start, score)
+}
+
+// The other way round, every division that fits so far is matched by a draft that's on the same
+// keys, and is no worse off.
+
+spec fn Hand.matches(self, start: [Pulse], player: Player) -> Bool {
+  @first_key == division.first_key(start, player)
+    and @last_key == division.last_key(start, player)
+    and @opening_run <= division.opening_run(start, player)
+    and @run <= closing_run(start, player)
+}
+
+spec fn Draft.matches(self, start: [Pulse]) -> Bool {
+  @hands[0].matches(start, :polos) and @hands[1].matches(start, :sangsih)
+}
+
+spec fn has_match(drafts: [Draft], start: [Pulse]) -> Bool {
+  any draft in drafts { draft.matches(start) }
+}
+
+spec fn is_matched_in(groups: Map<Int, List<Draft>>, start: [Pulse]) -> Bool {
+  any _, group in groups { has_match(group, start) }
+}
+
+spec fn misses_nothing(drafts: [Draft], size: Int, score: Score) -> Bool {
+  every start: List<Pulse> {
+    if start.size == size and divides(start, score) and fits_once(start, score.limits) {
+      has_match(drafts, start)
+    }
+  }
+}
+
+spec fn lane_of(pulse: Pulse) -> Lane {
+  if pulse is :note(note) { note.lane } else { :polos }
+}
+
+// It ends with `pulse`, in a lane that keeps its pin and the limits.
+spec fn has_next_pulse(longer: [Pulse], at: Int, pulse: Pulse, limits: Limits) -> Bool {
+  at >= 0
+    and longer.size == at + 1
+    and is_respected(pulse, longer[at])
+    and can_play(longer[..at], longer[at], :polos, limits)
+    and can_play(longer[..at], longer[at], :sangsih, limits)
+}
+
+spec fn Draft.has_same_keys(self, other: Draft) -> Bool {
+  @hands[0].first_key == other.hands[0].first_key
+    and @hands[0].last_key == other.hands[0].last_key
+    and @hands[1].first_key == other.hands[1].first_key
+    and @hands[1].last_key == other.hands[1].last_key
+}
+
+spec fn code_of_keys(draft: Draft) -> Int {
+  4096 * (draft.hands[0].first_key else 0)
+    + 256 * (draft.hands[0].last_key else 0)
+    + 16 * (draft.hands[1].first_key else 0)
+    + (draft.hands[1].last_key else 0)
+}
+
+spec fn are_grouped(groups: Map<Int, List<Draft>>) -> Bool {
+  every code, group in groups {
+    every draft in group { code_of_keys(draft) == code }
+  }
+}
+
+spec fn all_follow(
+  groups: Map<Int, List<Draft>>,
+  parents: [Draft],
+  at: Int,
+  pulse: Pulse,
+  limits: Limits,
+) -> Bool {
+  every _, group in groups {
+    every draft in group { draft.follows(parents, at, pulse, limits) }
+  }
+}
+
+// The groups match whatever these parents can become in these lanes.
+spec fn have_tried(
+  groups: Map<Int, List<Draft>>,
+  parents: [Draft],
+  lanes: [Lane],
+  at: Int,
+  pulse: Pulse,
+  limits: Limits,
+) -> Bool {
+  every longer: List<Pulse> {
+    if has_next_pulse(longer, at, pulse, limits)
+        and has_match(parents, longer[..at])
+        and lanes.has(lane_of(longer[at])) {
+      is_matched_in(groups, longer)
+    }
+  }
+}
+
+proof fn still_misses_nothing(parents: [Draft], drafts: [Draft], at: Int, score: Score) {
+  require 0 <= at < score.pulses.size, misses_nothing(parents, at, score)
+  require every longer: List<Pulse> {
+    if has_next_pulse(longer, at, score.pulses[at], score.limits)
+        and has_match(parents, longer[..at]) {
+      has_match(drafts, longer)
+    }
+  }
+
+  claim misses_nothing(drafts, at + 1, score)
+
+  prove every longer: List<Pulse> {
+    if longer.size == at + 1 and divides(longer, score) and fits_once(longer, score.limits) {
+      has_match(drafts, longer)
+    }
+  } by {
+    prove every i in 0..at { longer[..at][..i] == longer[..i] }
+    prove divides(longer[..at], score) and fits_once(longer[..at], score.limits)
+    prove has_match(parents, longer[..at])
+    prove has_next_pulse(longer, at, score.pulses[at], score.limits)
+  }
+}
