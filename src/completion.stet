@@ -1,6 +1,6 @@
 // Completes a partly divided passage. The search only proposes lanes, and this module decides what
 // may be done with them.
-import ./division { fits, in_lane, is_fitting_division, is_respected, with_lanes }
+import ./division { fits, in_lane, is_fitting_division, is_respected, rank, with_lanes }
 import ./limits
 import ./score { Lane, Note, Pulse, Score }
 import ./search
@@ -14,6 +14,11 @@ pub fn completed(score: Score) -> Score {
   }
 
   claim if succeeds { limits.flagged_pulses(result).is_empty() }
+
+  // Of all the divisions that fit, none is preferred to this one.
+  claim every other: Score {
+    if succeeds and is_fitting_division(other, score) { rank(result.pulses) <= rank(other.pulses) }
+  }
 
   // **No false refusal.** It fails only if there's no division that fits.
   claim if fails {

@@ -121,6 +121,38 @@ pub spec fn is_fitting_division(other: Score, score: Score) -> Bool {
     and limits.flagged_pulses(other).is_empty()
 }
 
+// **The order of preference.** A lower rank is better, and an earlier number outweighs a later one.
+pub spec fn rank(pulses: [Pulse]) -> (Int, Int, Int) {
+  (doubled_notes, effort, against_custom) = rank_once(pulses)
+  joining = effort_to_repeat(pulses, :polos) + effort_to_repeat(pulses, :sangsih)
+  (doubled_notes, effort + joining, against_custom)
+}
+
+// The notes for both players, the effort, and the strokes on the other player's pulses, once
+// through.
+pub spec fn rank_once(pulses: [Pulse]) -> (Int, Int, Int) {
+  last = pulses.last() else return (0, 0, 0)
+  before = pulses[..pulses.size - 1]
+  (doubled_notes, effort, against_custom) = rank_once(before)
+  unusual_player: Player = if pulses.size % 2 == 1 { :sangsih } else { :polos }
+  (
+    doubled_notes + Int(last is :note(Note { lane: :both, .. })),
+    effort + effort_to_play(before, last, :polos) + effort_to_play(before, last, :sangsih),
+    against_custom + Int(struck(last, unusual_player) is not none),
+  )
+}
+
+// The keys that the mallet travels, and two more if the player has just struck.
+pub spec fn effort_to_play(before: [Pulse], pulse: Pulse, player: Player) -> Int {
+  is_hurried = closing_run(before, player) > 0 and struck(pulse, player) is not none
+  distance(last_key(before, player), struck(pulse, player)) + 2 * Int(is_hurried)
+}
+
+pub spec fn effort_to_repeat(pulses: [Pulse], player: Player) -> Int {
+  is_hurried = closing_run(pulses, player) > 0 and opening_run(pulses, player) > 0
+  distance(last_key(pulses, player), first_key(pulses, player)) + 2 * Int(is_hurried)
+}
+
 // So the search and the flags on the screen go by the same rule.
 pub proof fn fits_unless_flagged(score: Score) {
   claim fits(score.pulses, score.limits) == limits.flagged_pulses(score).is_empty()

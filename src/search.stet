@@ -7,8 +7,8 @@
 part proofs/search
 
 import ./division {
-  can_play, can_reach, can_repeat, closing_run, distance, divides, is_respected, fits, fits_once,
-  in_lane, struck, with_lanes,
+  can_play, can_reach, can_repeat, closing_run, distance, divides, is_respected, rank, rank_once,
+  fits, fits_once, in_lane, struck, with_lanes,
 }
 import ./score { Key, Lane, Limits, Player, Pulse, Score, plays }
 
@@ -59,7 +59,7 @@ pub fn best_lanes(score: Score) -> List<Lane> {
 
   claim every whole: List<Pulse> {
     if whole.size == score.pulses.size and divides(whole, score) and fits(whole, score.limits) {
-      succeeds
+      succeeds and rank(with_lanes(score.pulses, result)) <= rank(whole)
     }
   }
 
@@ -82,7 +82,15 @@ pub fn best_lanes(score: Score) -> List<Lane> {
 
   proof reaches(drafts[0], history, score)
   closed = drafts.filter_map(draft => draft.closed(score.pulses.size, score.limits))
+  prove every whole: List<Pulse> {
+    if whole.size == score.pulses.size and divides(whole, score) and fits(whole, score.limits) {
+      any draft in closed { draft.cost.as_rank() <= rank(whole) }
+    }
+  }
+
   best = closed.min_by(draft => draft.cost) else fail NoFit.cannot_repeat
+  prove best.cost.as_rank() == rank(with_lanes(score.pulses, lanes_to(history, best.choice)))
+  prove every draft in closed { best.cost.as_rank() <= draft.cost.as_rank() }
   trace_back(history, best.choice)
 }
 
@@ -223,13 +231,16 @@ fn Draft.extended(self, at: Size, pulse: Pulse, choice: Choice, limits: Limits) 
 fn Draft.closed(self, size: Size, limits: Limits) -> Draft? {
   claim if result is some(closed) { closed.choice == @choice }
   claim every whole: List<Pulse> {
-    if whole.size == size and @describes(whole) and result is not none {
-      every player: Player { can_repeat(whole, player, limits) }
+    if whole.size == size and @describes(whole) and result is some(closed) {
+      closed.cost.as_rank() == rank(whole)
+        and every player: Player { can_repeat(whole, player, limits) }
     }
   }
 
   claim every whole: List<Pulse> {
-    if whole.size == size and @matches(whole) and fits(whole, limits) { result is not none }
+    if whole.size == size and @matches(whole) and fits(whole, limits) {
+      result is some(closed) and closed.cost.as_rank() <= rank(whole)
+    }
   }
 
   var closed = self

@@ -12,8 +12,12 @@ spec fn Hand.describes(self, start: [Pulse], player: Player) -> Bool {
     and @run == closing_run(start, player)
 }
 
+spec fn Cost.as_rank(self) -> (Int, Int, Int) { (@doubled_notes, @effort, @strokes_against_custom) }
+
 spec fn Draft.describes(self, start: [Pulse]) -> Bool {
-  @hands[0].describes(start, :polos) and @hands[1].describes(start, :sangsih)
+  @hands[0].describes(start, :polos)
+    and @hands[1].describes(start, :sangsih)
+    and @cost.as_rank() == rank_once(start)
 }
 
 // This draft is what `parent` becomes with one more pulse, which keeps the limits.
@@ -121,7 +125,9 @@ spec fn Hand.matches(self, start: [Pulse], player: Player) -> Bool {
 }
 
 spec fn Draft.matches(self, start: [Pulse]) -> Bool {
-  @hands[0].matches(start, :polos) and @hands[1].matches(start, :sangsih)
+  @hands[0].matches(start, :polos)
+    and @hands[1].matches(start, :sangsih)
+    and @cost.as_rank() <= rank_once(start)
 }
 
 spec fn has_match(drafts: [Draft], start: [Pulse]) -> Bool {
