@@ -2,17 +2,16 @@
 // program needs to carry on, so there's no second file to fall out of step with it.
 import ./cells { Cell }
 import ./limits
+import ./page { Page }
 import ./parts { Part }
-import ./score { Key, Lane, LeapLimit, Limits, Note, Player, Pulse, Score, Sign, StrokeLimit }
+import ./score { Key, Lane, LeapLimit, Limits, Note, Pulse, Score, Sign, StrokeLimit }
 
 const legend = """
-  # Two Players, One Melody
-  # Each sign is one pulse. A number strikes that key, - lets it ring, and . is silent.
-  # Damp a key at the next sign that isn't a -, unless that strikes it again.
-  # Play [ ]x3 three times in all. At the end, start again.
+  Two Players, One Melody
+  Each sign is one pulse. A number strikes that key, - lets it ring, and . is silent.
+  Damp a key at the next sign that isn't a -, unless that strikes it again.
+  Play [ ]x3 three times in all. At the end, start again.
   """
-
-const signs_per_line = 16
 
 pub type Heading = strokes | leap | melody | polos | sangsih | pinned
 
@@ -40,28 +39,36 @@ pub Problem is Shown {
 }
 
 pub fn write(score: Score) -> Text {
-  var text = "{legend}\n\nstrokes: {score.limits.strokes}\nleap: {score.limits.leap}\n"
+  var file = Page.new()
+  file.add_comment(legend)
+  file.add_blank_line()
+  add_number(edit file, :strokes, score.limits.strokes)
+  add_number(edit file, :leap, score.limits.leap)
   flagged = limits.flagged_pulses(score).size
   if flagged > 0 {
-    text.add("# These limits are broken on {flagged.with_noun("pulse", "pulses")}.\n")
+    file.add_comment("These limits are broken on {flagged.with_noun("pulse", "pulses")}.")
   }
 
-  text.add("\nmelody:\n{lines_of(score.pulses.map(pulse => pulse.sign().text()))}")
-  for player in Player.all {
-    text.add("\n{player.name}:\n{write_cells(Part.of(score.pulses, player).cells)}")
-  }
-
-  var pinned = List<Text>()
-  for at, pulse in score.pulses {
-    if pulse.is_pinned() { pinned.push("{at + 1}") }
-  }
-
-  text + "\npinned:\n{lines_of(pinned)}"
+  add_section(edit file, :melody, [score.pulses.map(pulse => pulse.sign().text())])
+  add_section(edit file, :polos, write_cells(Part.of(score.pulses, :polos).cells))
+  add_section(edit file, :sangsih, write_cells(Part.of(score.pulses, :sangsih).cells))
+  add_section(edit file, :pinned, [write_pins(score.pulses)])
+  file.text
 }
 
-// Each bracket gets lines of its own.
-fn write_cells(part: [Cell]) -> Text {
-  var text = "", unrepeated = List<Text>()
+fn add_number(edit file: Page, heading: Heading, number: Int) {
+  file.add_line(["{heading.name}:", "{number}"])
+}
+
+fn add_section(edit file: Page, heading: Heading, paragraphs: [List<Text>]) {
+  file.add_blank_line()
+  file.add_line(["{heading.name}:"])
+  for paragraph in paragraphs { file.add_paragraph(paragraph) }
+}
+
+// Returns paragraphs of words, since each bracket gets lines of its own.
+fn write_cells(part: [Cell]) -> List<List<Text>> {
+  var paragraphs = List<List<Text>>(), unrepeated = List<Text>()
   for cell in part {
     var words = cell.signs.map(sign => sign.text())
     if cell.times == 1 {
@@ -71,14 +78,20 @@ fn write_cells(part: [Cell]) -> Text {
 
     words[0].insert(0, "[")
     words[words.size - 1].add("]x{cell.times}")
-    text.add(lines_of(replace(edit unrepeated, [])) + lines_of(words))
+    paragraphs.push(replace(edit unrepeated, []))
+    paragraphs.push(words)
   }
 
-  text + lines_of(unrepeated)
+  paragraphs + [unrepeated]
 }
 
-fn lines_of(words: [Text]) -> Text {
-  words.chunks(signs_per_line).map(line => "  {line.join(" ")}\n").join("")
+fn write_pins(pulses: [Pulse]) -> List<Text> {
+  var pinned = List<Text>()
+  for at, pulse in pulses {
+    if pulse.is_pinned() { pinned.push("{at + 1}") }
+  }
+
+  pinned
 }
 
 // A file may have been edited by hand, so this fails with a Problem unless its parts make its
@@ -160,17 +173,13 @@ type Sections { by_heading: Map<Heading, List<Text>> }
 
 fn Sections.of(text: Str) -> Sections {
   var by_heading = Map<Heading, List<Text>>(), current: Heading? = none
-
-  // Some editors put a byte-order mark at the start.
-  for line in text.trim_prefix("\u{feff}").lines() {
-    for word in line.cut('#').0.words() {
-      if word.strip_suffix(":") is some(name) and Heading.from_name(name) is some(heading) {
-        if by_heading.has(heading) { fail Problem.repeated(heading) }
-        by_heading[heading] = []
-        current = heading
-      } else {
-        by_heading[current else fail Problem.not_a_score].push(word)
-      }
+  for word in page.read_words(text) {
+    if word.strip_suffix(":") is some(name) and Heading.from_name(name) is some(heading) {
+      if by_heading.has(heading) { fail Problem.repeated(heading) }
+      by_heading[heading] = []
+      current = heading
+    } else {
+      by_heading[current else fail Problem.not_a_score].push(word)
     }
   }
 

@@ -20,11 +20,23 @@ const sample = """
 
   """
 
+const sample_legend = """
+  # Two Players, One Melody
+  # Each sign is one pulse. A number strikes that key, - lets it ring, and . is silent.
+  # Damp a key at the next sign that isn't a -, unless that strikes it again.
+  # Play [ ]x3 three times in all. At the end, start again.
+  """
+
 fn sample_score() -> Score { Score { pulses: pulses_of("3p 4b 5s 3 4b 5s 10s -") } }
 
 test "each part is written with its repeated cells bracketed" {
   warned = sample.replace("leap: 3\n", "leap: 3\n# These limits are broken on 2 pulses.\n")
-  expect write(sample_score()) == "{legend}\n\n{warned}"
+  expect write(sample_score()) == "{sample_legend}\n\n{warned}"
+}
+
+test "a long passage is written sixteen signs to a line" {
+  text = write(Score { pulses: pulses_of("1 2 3 4 5 6 7 8 9 10 9 8 7 6 5 4 3 2") })
+  expect text.contains("polos:\n  1 2 3 4 5 6 7 8 9 10 9 8 7 6 5 4\n  3 2\n\n")
 }
 
 test "a file is read, however its lines are laid out" {
