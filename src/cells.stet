@@ -9,7 +9,9 @@ pub fn Cell.pulses(self) -> Size { @signs.size * @times }
 // Two or three equal signs are easier to read than a bracket.
 const min_bracketed_pulses = 4
 
-spec fn repeated(signs: [Sign], times: Int) -> [Sign] {
+pub spec fn repeated(signs: [Sign], times: Int) -> [Sign] {
+  claim result.size == signs.size * max(times, 0)
+
   if times <= 0 { [] } else { repeated(signs, times - 1) + signs }
 }
 

@@ -1,10 +1,12 @@
 // The saved file. It's plain text that can be handed to the players, and it's also all that the
 // program needs to carry on, so there's no second file to fall out of step with it.
+part grammar, proofs/notation
+
 import ./cells { Cell }
 import ./limits
 import ./page { Page }
 import ./parts { Part }
-import ./score { Key, Lane, LeapLimit, Limits, Note, Pulse, Score, Sign, StrokeLimit }
+import ./score { Key, Lane, LeapLimit, Limits, Note, Player, Pulse, Score, Sign, StrokeLimit }
 
 const legend = """
   Two Players, One Melody
@@ -97,17 +99,58 @@ fn write_pins(pulses: [Pulse]) -> List<Text> {
 // A file may have been edited by hand, so this fails with a Problem unless its parts make its
 // melody.
 pub fn read(text: Str) -> Score {
+  // It accepts just the files that hold a score, and returns that score.
+  claim if succeeds { holds(text, result) }
+  claim every score: Score {
+    if holds(text, score) { succeeds and result == score }
+  }
+
   sections = Sections.of(text)
   strokes = StrokeLimit.of(sections.number(:strokes)) else fail sections.bad_number(:strokes)
   leap = LeapLimit.of(sections.number(:leap)) else fail sections.bad_number(:leap)
-  melody =
-    sections.words(:melody).map(word => sign_of(word) else fail Problem.bad_word(:melody, word))
+  melody = read_melody(sections.words(:melody))
   polos = read_part(sections.words(:polos), :polos, melody.size)
   sangsih = read_part(sections.words(:sangsih), :sangsih, melody.size)
+  var pulses = divided_by(melody, polos, sangsih)
+  spec unpinned = pulses
+  read_pins(sections.words(:pinned), edit pulses)
+  proof same_parts(unpinned, pulses)
+  Score { pulses, limits: Limits { strokes, leap } }
+}
 
-  var pulses = melody.map(sign => Pulse.of(sign))
-  for at, edit pulse in pulses {
-    if edit pulse is :note(note) { note.lane = lane_of(polos[at], sangsih[at]) }
+fn read_melody(words: [Text]) -> List<Sign> {
+  claim succeeds == every word in words { sign_named(word) is not none }
+  claim if succeeds {
+    result.size == words.size and every at in 0..words.size { sign_named(words[at]) == result[at] }
+  }
+
+  words.map(word => sign_of(word) else fail Problem.bad_word(:melody, word))
+}
+
+// Gives each note to the players who strike it, and fails unless their parts then come out as
+// given.
+fn divided_by(melody: [Sign], polos: [Sign], sangsih: [Sign]) -> List<Pulse> {
+  require polos.size == melody.size, sangsih.size == melody.size
+  claim if succeeds {
+    is_divided_by(result, melody, polos, sangsih)
+      and every pulse in result { not pulse.is_pinned() }
+  }
+
+  claim every other: List<Pulse> {
+    if is_divided_by(other, melody, polos, sangsih) { succeeds and have_same_lanes(result, other) }
+  }
+
+  pulses = List.filled_by(melody.size, at => pulse_of(melody[at], lane_of(polos[at], sangsih[at])))
+  prove every other: List<Pulse> {
+    if is_divided_by(other, melody, polos, sangsih) { have_same_lanes(pulses, other) }
+  }
+
+  prove every other: List<Pulse> {
+    if is_divided_by(other, melody, polos, sangsih) {
+      is_divided_by(pulses, melody, polos, sangsih)
+    }
+  } by {
+    same_parts(pulses, other)
   }
 
   (true_polos, true_sangsih) = (parts.part(pulses, :polos), parts.part(pulses, :sangsih))
@@ -117,14 +160,11 @@ pub fn read(text: Str) -> Score {
     }
   }
 
-  var score = Score { pulses, limits: Limits { strokes, leap } }
-  for word in sections.words(:pinned) {
-    at = pulse_index(word) else fail Problem.bad_word(:pinned, word)
-    some(:note(note)) = score.pulses.get(at) else fail Problem.bad_word(:pinned, word)
-    score.place(at, note.lane)
-  }
+  pulses
+}
 
-  score
+fn pulse_of(sign: Sign, lane: Lane) -> Pulse {
+  if sign is :stroke(key) { :note(Note { key, lane }) } else { Pulse.of(sign) }
 }
 
 // If neither player strikes, the check against the melody will find that out.
@@ -132,35 +172,84 @@ fn lane_of(polos: Sign, sangsih: Sign) -> Lane {
   if sangsih is not :stroke(_) { :polos } else if polos is :stroke(_) { :both } else { :sangsih }
 }
 
+fn read_pins(words: [Text], edit pulses: List<Pulse>) {
+  proved require every pulse in pulses { not pulse.is_pinned() }
+  claim have_same_lanes(old pulses, pulses)
+  claim if succeeds { are_pins(words, pulses) }
+  claim every other: List<Pulse> {
+    if have_same_lanes(old pulses, other) and are_pins(words, other) { succeeds }
+  }
+
+  for done, word in words {
+    invariant have_same_lanes(old pulses, pulses) and are_pins(words[..done], pulses)
+
+    at = pulse_index(word) else fail Problem.bad_word(:pinned, word)
+    some(:note(note)) = pulses.get(at) else fail Problem.bad_word(:pinned, word)
+    pulses[at] = :note(Note { ..note, is_pinned: true })
+  }
+}
+
 fn pulse_index(word: Str) -> Size? { Size.of((try Size.of(try word.to_int())) - 1) }
 
 fn sign_of(word: Str) -> Sign? {
+  claim result == sign_named(word)
+
   if word == "-" { return :hold }
   if word == "." { return :rest }
   :stroke(try Key.of(try word.parse_digits(10)))
 }
 
+// One word of a part. It may open a bracket, and it may close one that's played so many times.
+data Mark { opens: Bool = false, sign: Sign, times: Times? = none }
+
+type Times = Int where it >= 1
+
+fn Mark.of(word: Str) -> Mark? {
+  claim result == mark_named(word)
+
+  opens = word.starts_with("[")
+  (name, ending) = word.trim_prefix("[").cut(']')
+  sign = try sign_of(name)
+  count = ending else return Mark { opens, sign }
+  digits = try count.strip_prefix("x")
+  Mark { opens, sign, times: try Times.of(try digits.parse_digits(10)) }
+}
+
 // Writes out the brackets. `size` is the melody's, which stops a huge count from filling the
 // memory.
 fn read_part(words: [Text], heading: Heading, size: Size) -> List<Sign> {
+  claim succeeds == (played(words) is some(signs) and signs.size == size)
+  claim if succeeds { played(words) == result }
+
   var signs = List<Sign>(), cell_start: Size? = none
-  for word in words {
+  for at, word in words {
+    invariant reading_of(words[..at]) is some(reading)
+      and reading.signs == signs
+      and reading.cell_start == cell_start
+    invariant if cell_start is some(start) { start < signs.size }
+
+    proof readings_grow(words, at + 1)
     bad = Problem.bad_word(heading, word)
-    if word.starts_with("[") {
+    mark = Mark.of(word) else fail bad
+    if mark.opens {
       if cell_start is not none { fail bad }
       cell_start = signs.size
     }
 
-    (sign, count) = word.trim_prefix("[").cut_text("]x")
-    signs.push(sign_of(sign) else fail bad)
-    digits = count else continue
+    signs.push(mark.sign)
+    times = mark.times else continue
     start = cell_start.take() else fail bad
-    times = digits.parse_digits(10) else fail bad
-    if times == 0 { fail bad }
-
     cell = copy signs[start..]
+    prove (times > (size - start) / cell.size) == (start + cell.size * times > size)
+    prove reading_of(words[..at + 1]) is some(reading)
+      and reading.signs.size == start + cell.size * times
     if times > (size - start) / cell.size { fail Problem.wrong_length(heading) }
-    for _ in 1..times { signs.extend(cell) }
+    spec before = signs[..start]
+    for written in 1..times {
+      invariant signs == before + cells.repeated(cell, written)
+
+      signs.extend(cell)
+    }
   }
 
   if cell_start is not none { fail Problem.unclosed_bracket(heading) }
@@ -172,9 +261,20 @@ fn read_part(words: [Text], heading: Heading, size: Size) -> List<Sign> {
 type Sections { by_heading: Map<Heading, List<Text>> }
 
 fn Sections.of(text: Str) -> Sections {
+  spec all = page.words_of(page.without_mark(text))
+  claim succeeds == is_sectioned(all)
+  claim if succeeds {
+    every heading: Heading { result.by_heading.get(heading) == section(all, heading) }
+  }
+
   var by_heading = Map<Heading, List<Text>>(), current: Heading? = none
-  for word in page.read_words(text) {
-    if word.strip_suffix(":") is some(name) and Heading.from_name(name) is some(heading) {
+  words = page.read_words(text)
+  for at, word in words {
+    invariant is_sectioned(all[..at]) and current == last_heading(all[..at])
+    invariant every heading: Heading { by_heading.get(heading) == section(all[..at], heading) }
+
+    proof starts_sectioned(all, at + 1)
+    if heading_of(word) is some(heading) {
       if by_heading.has(heading) { fail Problem.repeated(heading) }
       by_heading[heading] = []
       current = heading
@@ -184,6 +284,12 @@ fn Sections.of(text: Str) -> Sections {
   }
 
   Sections { by_heading }
+}
+
+fn heading_of(word: Str) -> Heading? {
+  claim result == heading_named(word)
+
+  Heading.from_name(try word.strip_suffix(":"))
 }
 
 fn Sections.words(self, heading: Heading) -> [Text] {

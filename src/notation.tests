@@ -69,6 +69,10 @@ test problem_after {
   "leap: 3", "leap: 3 leap: 4"     => "it gives leap twice"
   "leap: 3", "leap: 10"            => "\"10\" doesn't belong under leap"
   "strokes: 2", "strokes: 0"       => "\"0\" doesn't belong under strokes"
+  "strokes: 2", "strokes: two"     => "\"two\" doesn't belong under strokes"
+  "[3 4 .]x2", "[3 11 .]x2"        => "\"11\" doesn't belong under polos"
+  ".]x2", ".]xx"                   => "\".]xx\" doesn't belong under polos"
+  ".]x2", ".]2"                    => "\".]2\" doesn't belong under polos"
   "5 10 -", "5 11 -"               => "\"11\" doesn't belong under melody"
   "[3 4 .]x2", "[3 4 . 3 4 ."      => "a bracket under polos isn't closed"
   "[3 4 .]x2", "[3 [4 .]x2"        => "\"[4\" doesn't belong under polos"

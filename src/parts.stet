@@ -30,6 +30,11 @@ pub fn part(pulses: [Pulse], player: Player) -> List<Sign> {
     is_written(result[at], pulses[at], player, result[previous(at, pulses.size)] != :rest)
   }
 
+  // A cycle of nothing but holds has no note to ring on.
+  claim if every pulse in pulses { pulse == :hold } {
+    every sign in result { sign == :rest }
+  }
+
   // A note at the end of the cycle can ring on into its start.
   final = pulses.find_last_where(pulse => pulse != :hold)
   rings_over = final is some(last) and pulses[last] is :note(note) and plays(player, note.lane)
