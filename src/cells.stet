@@ -15,7 +15,7 @@ pub spec fn repeated(signs: [Sign], times: Int) -> [Sign] {
   if times <= 0 { [] } else { repeated(signs, times - 1) + signs }
 }
 
-spec fn written_out(cells: [Cell]) -> [Sign] {
+pub spec fn written_out(cells: [Cell]) -> [Sign] {
   last = cells.last() else return []
   written_out(cells[..cells.size - 1]) + repeated(last.signs, last.times)
 }
@@ -23,6 +23,7 @@ spec fn written_out(cells: [Cell]) -> [Sign] {
 pub fn find(signs: [Sign]) -> List<Cell> {
   // **Brackets.** Playing the cells gives exactly the part.
   claim written_out(result) == signs
+  claim every cell in result { cell.signs.size >= 1 and cell.times >= 1 }
 
   plans = plan(signs)
   var cells = List<Cell>(), at = 0

@@ -5,7 +5,7 @@ part grammar, proofs/notation
 import ./cells { Cell }
 import ./limits
 import ./page { Page }
-import ./parts { Part }
+import ./parts
 import ./score { Key, Lane, LeapLimit, Limits, Note, Player, Pulse, Score, Sign, StrokeLimit }
 
 const legend = """
@@ -41,6 +41,8 @@ pub Problem is Shown {
 }
 
 pub fn write(score: Score) -> Text {
+  claim holds(result, score)
+
   var file = Page.new()
   file.add_comment(legend)
   file.add_blank_line()
@@ -51,45 +53,108 @@ pub fn write(score: Score) -> Text {
     file.add_comment("These limits are broken on {flagged.with_noun("pulse", "pulses")}.")
   }
 
-  add_section(edit file, :melody, [score.pulses.map(pulse => pulse.sign().text())])
-  add_section(edit file, :polos, write_cells(Part.of(score.pulses, :polos).cells))
-  add_section(edit file, :sangsih, write_cells(Part.of(score.pulses, :sangsih).cells))
+  add_section(edit file, :melody, [write_melody(score.pulses)])
+  add_section(edit file, :polos, write_part(score.pulses, :polos))
+  add_section(edit file, :sangsih, write_part(score.pulses, :sangsih))
   add_section(edit file, :pinned, [write_pins(score.pulses)])
   file.text
 }
 
-fn add_number(edit file: Page, heading: Heading, number: Int) {
-  file.add_line(["{heading.name}:", "{number}"])
+// **Saving.** A score comes back exactly as it was.
+pub proof fn comes_back(score: Score) {
+  claim if write(score) returns text { read(text) == score }
+}
+
+fn add_number(edit file: Page, heading: Heading, number: Size) {
+  claim gains_section((old file).words(), file.words(), heading, [signed_decimal(number)])
+
+  proof number_is_plain(number)
+  proof section_is_added(file.words(), heading.label(), heading, [signed_decimal(number)])
+  file.add_line([heading.label(), "{number}"])
 }
 
 fn add_section(edit file: Page, heading: Heading, paragraphs: [List<Text>]) {
+  proved require are_plain(paragraphs.flat_map(each => each))
+  claim gains_section((old file).words(), file.words(), heading, paragraphs.flat_map(each => each))
+
+  proof section_is_added(file.words(), heading.label(), heading, paragraphs.flat_map(each => each))
   file.add_blank_line()
-  file.add_line(["{heading.name}:"])
-  for paragraph in paragraphs { file.add_paragraph(paragraph) }
+  file.add_line([heading.label()])
+  spec before = file.words()
+  for at, paragraph in paragraphs {
+    invariant file.words() == before + paragraphs[..at].flat_map(each => each)
+
+    file.add_paragraph(paragraph)
+  }
+}
+
+fn Heading.label(self) -> Text {
+  claim heading_named(result) == self and page.is_word(result)
+
+  "{@name}:"
+}
+
+fn write_melody(pulses: [Pulse]) -> List<Text> {
+  claim is_melody(result, pulses) and are_plain(result)
+
+  pulses.map(pulse => write_sign(pulse.sign()))
+}
+
+fn write_sign(sign: Sign) -> Text {
+  claim sign_named(result) == sign
+    and is_plain(result)
+    and not result.has('[')
+    and not result.has(']')
+
+  proof number_is_plain(if sign is :stroke(key) { key } else { 0 })
+  sign.text()
 }
 
 // Returns paragraphs of words, since each bracket gets lines of its own.
-fn write_cells(part: [Cell]) -> List<List<Text>> {
+fn write_part(pulses: [Pulse], player: Player) -> List<List<Text>> {
+  spec words = result.flat_map(each => each)
+  claim played(words) == parts.part(pulses, player) and are_plain(words)
+
+  found = cells.find(parts.part(pulses, player))
   var paragraphs = List<List<Text>>(), unrepeated = List<Text>()
-  for cell in part {
-    var words = cell.signs.map(sign => sign.text())
+  for at, cell in found {
+    invariant played(paragraphs.flat_map(each => each) + unrepeated)
+      == cells.written_out(found[..at])
+    invariant are_plain(paragraphs.flat_map(each => each) + unrepeated)
+
+    spec so_far = paragraphs.flat_map(each => each) + unrepeated
+    cell_words = write_cell(cell)
+    spec with_cell = so_far + cell_words
+    proof cell_is_played(so_far, cell_words, cell)
     if cell.times == 1 {
-      unrepeated.append(words)
-      continue
+      unrepeated.append(cell_words)
+    } else {
+      paragraphs.push(replace(edit unrepeated, []))
+      paragraphs.push(cell_words)
     }
 
-    words[0].insert(0, "[")
-    words[words.size - 1].add("]x{cell.times}")
-    paragraphs.push(replace(edit unrepeated, []))
-    paragraphs.push(words)
+    prove paragraphs.flat_map(each => each) + unrepeated == with_cell
   }
 
-  paragraphs + [unrepeated]
+  paragraphs.push(unrepeated)
+  paragraphs
+}
+
+fn write_cell(cell: Cell) -> List<Text> {
+  require cell.times >= 1
+  claim spells_cell(result, cell) and are_plain(result)
+
+  List.filled_by(cell.signs.size, at => Mark.within(cell, at).text())
 }
 
 fn write_pins(pulses: [Pulse]) -> List<Text> {
+  claim are_pins(result, pulses) and are_plain(result)
+
   var pinned = List<Text>()
   for at, pulse in pulses {
+    invariant are_pins(pinned, pulses[..at]) and are_plain(pinned)
+
+    proof number_is_plain(at + 1)
     if pulse.is_pinned() { pinned.push("{at + 1}") }
   }
 
@@ -203,6 +268,30 @@ fn sign_of(word: Str) -> Sign? {
 data Mark { opens: Bool = false, sign: Sign, times: Times? = none }
 
 type Times = Int where it >= 1
+
+fn Mark.within(cell: Cell, at: Size) -> Mark {
+  require at < cell.signs.size, cell.times >= 1
+
+  is_bracketed = cell.times > 1
+  closes = is_bracketed and at == cell.signs.size - 1
+  Mark {
+    opens: is_bracketed and at == 0,
+    sign: cell.signs[at],
+    times: if closes { cell.times } else { none },
+  }
+}
+
+fn Mark.text(self) -> Text {
+  claim mark_named(result) == self and is_plain(result)
+
+  name = write_sign(@sign)
+  ending = if @times is some(times) { "]x{times}" } else { "" }
+  proof number_is_plain(@times else 1)
+  prove (name + ending).cut(']').0 == name
+  prove (name + ending).cut(']').1
+    == if @times is some(times) { some("x" + signed_decimal(times)) } else { none }
+  "{if @opens { "[" } else { "" }}{name}{ending}"
+}
 
 fn Mark.of(word: Str) -> Mark? {
   claim result == mark_named(word)

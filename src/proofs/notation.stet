@@ -60,3 +60,81 @@ proof fn same_part(first: [Pulse], second: [Pulse], player: Player) {
     prove every pulse in second { pulse == :hold }
   }
 }
+
+// It's read back as one word, which isn't a heading.
+spec fn is_plain(word: [u8]) -> Bool { page.is_word(word) and not word.has(':') }
+
+spec fn are_plain(words: [List<u8>]) -> Bool {
+  every word in words { is_plain(word) }
+}
+
+proof fn number_is_plain(number: Int) {
+  require 0 <= number <= Int.max_value()
+
+  spec digits = signed_decimal(number)
+  claim digits.size > 0 and every byte in digits { '0' <= byte <= '9' }
+  claim parsed_int(digits) == number and digits.parse_digits(10) == number
+
+  int_reads_back(number, 0)
+  decimal_back(number)
+}
+
+// If the heading is new, `after` has this section as well as those of `before`.
+spec fn gains_section(
+  before: [List<u8>],
+  after: [List<u8>],
+  heading: Heading,
+  body: [List<u8>],
+) -> Bool {
+  if not is_sectioned(before) or section(before, heading) is not none { return true }
+  is_sectioned(after) and every each: Heading {
+    section(after, each) == if each == heading { some(body) } else { section(before, each) }
+  }
+}
+
+proof fn section_is_added(before: [List<u8>], label: [u8], heading: Heading, body: [List<u8>]) {
+  require heading_named(label) == heading, are_plain(body)
+
+  spec after = before + [label] + body
+  claim gains_section(before, after, heading, body) and last_heading(after) == heading
+
+  if body.last() is some(last) {
+    section_is_added(before, label, heading, body[..body.size - 1])
+    prove heading_named(last) is none
+    prove after[..after.size - 1] == before + [label] + body[..body.size - 1]
+  }
+}
+
+spec fn spells_cell(words: [List<u8>], cell: Cell) -> Bool {
+  words.size == cell.signs.size
+    and cell.times >= 1
+    and every at in 0..words.size { mark_named(words[at]) == Mark.within(cell, at) }
+}
+
+proof fn cell_is_played(before: [List<u8>], words: [List<u8>], cell: Cell) {
+  require spells_cell(words, cell), words.size >= 1, played(before) is not none
+
+  spec signs = played(before) else []
+  claim played(before + words) == signs + cells.repeated(cell.signs, cell.times)
+
+  cell_is_begun(before, words, cell, words.size - 1)
+  prove (before + words)[..before.size + words.size - 1] == before + words[..words.size - 1]
+  prove mark_named(words[words.size - 1]) == Mark.within(cell, words.size - 1)
+  prove signs + cell.signs[..words.size - 1] + [cell.signs[words.size - 1]] == signs + cell.signs
+  prove (signs + cell.signs)[signs.size..] == cell.signs
+}
+
+proof fn cell_is_begun(before: [List<u8>], words: [List<u8>], cell: Cell, count: Int) {
+  require spells_cell(words, cell), 0 <= count < words.size, played(before) is not none
+
+  spec signs = played(before) else []
+  claim reading_of(before + words[..count]) is some(reading)
+    and reading.signs == signs + cell.signs[..count]
+    and reading.cell_start == if cell.times > 1 and count > 0 { some(signs.size) } else { none }
+
+  if count > 0 {
+    cell_is_begun(before, words, cell, count - 1)
+    prove (before + words[..count])[..before.size + count - 1] == before + words[..count - 1]
+    prove mark_named(words[count - 1]) == Mark.within(cell, count - 1)
+  }
+}
