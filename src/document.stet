@@ -17,17 +17,47 @@ pub type Document {
 
 // A file that's missing or blank begins a new score, and isn't written until that changes.
 pub fn Document.open(path: Path) -> (Document, Score) {
+  // Work that's in the file is never taken for a new score.
+  claim if succeeds {
+    result.0.score == result.1 and every io.read_text(_, _) returned text {
+      result.0.own_texts == [text] and (text.is_blank() or notation.holds(text, result.1))
+    }
+  }
+
+  claim if succeeds {
+    every io.read_text(_, _) failed error { error.reason is :missing }
+  }
+
   text = io.read_text(path) catch io.Error { reason: :missing, .. } { "" }
   score = if text.is_blank() { Score {} } else { notation.read(text) }
   (Document { path, score, own_texts: [text] }, score)
 }
 
 pub fn Document.status(self, score: Score) -> SaveStatus {
+  claim (result == :saved) == (@last_save == :saved and score == @score)
+
   if @last_save is :saved and score != @score { :waiting } else { @last_save }
 }
 
 // A failure shows in `status`. With `overwrites`, it replaces even a file that someone has changed.
 pub fn Document.save(edit self, score: Score, overwrites: Bool = false) {
+  // What goes to the file holds this score, and it counts as saved only if that worked.
+  claim before file_changes.Snapshot.replace_if_unchanged(_, path, bytes) {
+    path == old @path and notation.holds(bytes, score)
+  }
+
+  claim (@last_save == :saved) == (file_changes.Snapshot.replace_if_unchanged returned _)
+  claim if @last_save == :saved { @score == score }
+
+  // **Someone else's file** is left alone. Its own is one that it has read or tried to write.
+  claim before file_changes.Snapshot.replace_if_unchanged(seen, _, _) {
+    if not overwrites and seen.bytes is some(bytes) {
+      any own in old @own_texts { own == bytes }
+    }
+  }
+
+  claim every own in @own_texts { (old @own_texts).has(own) or own == notation.write(score) }
+
   @replace_file(notation.write(score), overwrites) catch e {
     @last_save = if e.reason is :changed { :changed_elsewhere } else { :failed(e.unquoted()) }
     return

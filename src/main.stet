@@ -17,6 +17,10 @@ data Options { file: cli.File }
 
 Options is cli.Cli { file as "FILE" }
 
+// Nothing writes a file but a save, and only these two functions save.
+claim never uses files except [files.read, Document.save]
+claim never uses Document.save except [autosave, save_or_print]
+
 // How long the program has to finish after a signal such as SIGTERM.
 const time_to_stop = 5s
 const save_interval = 500ms
@@ -25,6 +29,12 @@ type State { app: App, document: Document }
 
 // A save that fails is tried again, so the composer can free some room and carry on.
 fn autosave(edit state: State) {
+  // It saves the score on the screen, and over someone else's work only if O was pressed.
+  claim before Document.save(_, score, overwrites) {
+    score == old state.app.score
+      and (not overwrites or ui.is_pressed(key: :char('O')) returned true)
+  }
+
   status = state.document.status(state.app.score)
   if status is not :saved and ui.every("save", save_interval) {
     state.document.save(state.app.score)
@@ -52,6 +62,12 @@ fn run_on_screen(edit state: State) -> ui.Ending {
 
 // Returns false if the work couldn't be saved, in which case it's printed so that it isn't lost.
 fn save_or_print(edit state: State) -> Bool {
+  claim before Document.save(_, score, overwrites) {
+    score == old state.app.score and not overwrites
+  }
+
+  claim if result { state.document.status(state.app.score) == :saved } else { Console.print called }
+
   score = state.app.score
   if state.document.status(score) is not :saved { state.document.save(score) }
   reason = match state.document.status(score) {

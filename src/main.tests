@@ -1,7 +1,8 @@
 // These tests run the real main on a simulated machine, so waiting takes no time.
 import extra/tui
 import server/scenarios {
-  HostProcess, becomes_true, read_file, run_command, set_disk_fault, start_command, write_file,
+  HostProcess, becomes_true, read_file, read_file_bytes, run_command, set_disk_fault, start_command,
+  write_file,
 }
 
 fn screen(program: HostProcess) -> Text {
@@ -82,6 +83,37 @@ test "a file that isn't a score is left alone" with scenarios {
     result = run_command("piece.txt")
     expect result.exit_code == 1 and result.stderr.contains("isn't a valid score")
     expect read_file("piece.txt") == "shopping list"
+  })
+}
+
+test "so is one that can't be read" with scenarios {
+  scenarios.run(main, autostart: false, () => {
+    picture: List<u8> = [0xff, 0xd8, 0xff]
+    write_file("piece.txt", picture)
+    result = run_command("piece.txt")
+    expect result.exit_code == 1 and result.stderr.contains("can't read the score")
+    expect read_file_bytes("piece.txt") == picture
+  })
+}
+
+test "quitting doesn't overwrite someone else's change, and prints the work" with scenarios {
+  scenarios.run(main, autostart: false, () => {
+    program = open_piece()
+    write_file("piece.txt", "shopping list")
+    program.type_text("789q")
+    expect program.wait_for_exit(2s) == 1 and read_file("piece.txt") == "shopping list"
+    expect program.terminal_output().contains("  7 8 9")
+    expect program.terminal_output().contains("something else has changed the file")
+  })
+}
+
+test "a save that failed is tried again, with no key pressed" with scenarios {
+  scenarios.run(main, autostart: false, () => {
+    program = open_piece()
+    set_disk_fault(:full)
+    press(program, "789", "Not saved")
+    set_disk_fault(:ok)
+    expect becomes_true(1s, () => piece_has("7 8 9") and screen(program).contains("Saved"))
   })
 }
 
