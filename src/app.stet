@@ -1,10 +1,10 @@
 // The state of the editor, and what the composer can do to it. This module knows nothing about the
 // screen or the keyboard.
 import ./completion
-import ./division { is_fitting_division }
+import ./division { is_fitting_division, rank }
 import ./limits
 import ./parts { Part }
-import ./score { Lane, LeapLimit, Note, Player, Score, Sign, StrokeLimit, differs_only_at }
+import ./score { Lane, LeapLimit, Note, Player, Pulse, Score, Sign, StrokeLimit, differs_only_at }
 import ./search { NoFit }
 
 pub type Command =
@@ -81,6 +81,7 @@ spec fn has_same_melody(before: Score, after: Score) -> Bool {
 
 pub fn App.apply(edit self, command: Command) {
   spec was = old @score
+  spec cursor = old @cursor
   spec is_at_cursor = command is :place(_) | :toggle_pin
   claim if kind_of(command) is :looks { @score == was }
   claim if kind_of(command) is :writes { @score.limits == was.limits }
@@ -88,16 +89,37 @@ pub fn App.apply(edit self, command: Command) {
     @score.pulses == was.pulses
   }
 
-  claim if is_at_cursor or command is :enter(_) { differs_only_at(was, @score, old @cursor) }
-  claim if command is :place(lane) and was.pulses.get(old @cursor) is some(:note(note)) {
-    @score.pulses[old @cursor] == :note(Note { key: note.key, lane, is_pinned: true })
+  claim if is_at_cursor or command is :enter(_) { differs_only_at(was, @score, cursor) }
+  claim if command is :place(lane) and was.pulses.get(cursor) is some(:note(note)) {
+    @score.pulses[cursor] == :note(Note { key: note.key, lane, is_pinned: true })
+  }
+
+  // Inserting or deleting a pulse keeps all the others, with their lanes and pins.
+  claim if command is :insert_rest {
+    @score.pulses == was.pulses[..cursor] + [Pulse.rest] + was.pulses[cursor..]
+  }
+
+  claim if command is :delete {
+    @score.pulses == was.pulses[..cursor] + was.pulses[min(cursor + 1, was.pulses.size)..]
+  }
+
+  claim if command is :delete_previous {
+    @score.pulses == was.pulses[..max(cursor - 1, 0)] + was.pulses[cursor..]
+  }
+
+  // Going to the next flag skips none, even where the cycle starts again.
+  claim if command is :go_to_next_flag {
+    every at in limits.flagged_pulses(was) {
+      limits.flagged_pulses(was).has(@cursor)
+        and if at > cursor { cursor < @cursor <= at } else { @cursor > cursor or @cursor <= at }
+    }
   }
 
   // **Dividing** never changes the melody. Nor does it move, free or add a pin, unless that's the
   // note at the cursor and the composer placed or pinned it.
   claim if kind_of(command) is :divides {
     has_same_melody(was, @score) and every at in 0..was.pulses.size {
-      (is_at_cursor and at == old @cursor)
+      (is_at_cursor and at == cursor)
         or @score.pulses[at] == was.pulses[at]
         or not (was.pulses[at].is_pinned() or @score.pulses[at].is_pinned())
     }
@@ -109,6 +131,12 @@ pub fn App.apply(edit self, command: Command) {
       some(:completed(_)) => limits.flagged_pulses(@score).is_empty()
       some(:no_fit(_)) => @score == was and @past == old @past and @future == old @future
       none => false
+    }
+  }
+
+  claim every other: Score {
+    if @notice is some(:completed(_)) and is_fitting_division(other, was) {
+      rank(@score.pulses) <= rank(other.pulses)
     }
   }
 

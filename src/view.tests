@@ -84,6 +84,7 @@ test "c completes the division around the pins" {
   keys = "5454{home}{down}c"
   expect rows_after(keys, "Polos") == [". 4 . 4"] and rows_after(keys, "Sangsih") == ["5* . 5 ."]
   expect frame_after(keys).text().contains("Complete. 1 note moved.")
+  expect frame_after("{keys}c").text().contains("Complete. No note had to move.")
   expect not frame_after("{keys}{right}").text().contains("Complete.")
 }
 
