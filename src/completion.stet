@@ -37,6 +37,8 @@ pub fn completed(score: Score) -> Score {
   pulses = List.filled_by(score.pulses.size, at => moved(score.pulses[at], lanes[at]))
   divided = Score { ..score, pulses }
   prove divided.pulses == with_lanes(score.pulses, lanes)
+
+  // The search's answer fits, so nothing in it is flagged.
   proof division.fits_unless_flagged(divided)
   divided
 }

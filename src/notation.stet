@@ -68,7 +68,6 @@ pub proof fn comes_back(score: Score) {
 fn add_number(edit file: Page, heading: Heading, number: Size) {
   claim gains_section((old file).words(), file.words(), heading, [signed_decimal(number)])
 
-  proof number_is_plain(number)
   proof section_is_added(file.words(), heading.label(), heading, [signed_decimal(number)])
   file.add_line([heading.label(), "{number}"])
 }
@@ -106,7 +105,6 @@ fn write_sign(sign: Sign) -> Text {
     and not result.has('[')
     and not result.has(']')
 
-  proof number_is_plain(if sign is :stroke(key) { key } else { 0 })
   sign.text()
 }
 
@@ -120,7 +118,6 @@ fn write_part(pulses: [Pulse], player: Player) -> List<List<Text>> {
   for at, cell in found {
     invariant played(paragraphs.flat_map(each => each) + unrepeated)
       == cells.written_out(found[..at])
-    invariant are_plain(paragraphs.flat_map(each => each) + unrepeated)
 
     spec so_far = paragraphs.flat_map(each => each) + unrepeated
     cell_words = write_cell(cell)
@@ -152,9 +149,6 @@ fn write_pins(pulses: [Pulse]) -> List<Text> {
 
   var pinned = List<Text>()
   for at, pulse in pulses {
-    invariant are_pins(pinned, pulses[..at]) and are_plain(pinned)
-
-    proof number_is_plain(at + 1)
     if pulse.is_pinned() { pinned.push("{at + 1}") }
   }
 
@@ -245,9 +239,7 @@ fn read_pins(words: [Text], edit pulses: List<Pulse>) {
     if have_same_lanes(old pulses, other) and are_pins(words, other) { succeeds }
   }
 
-  for done, word in words {
-    invariant have_same_lanes(old pulses, pulses) and are_pins(words[..done], pulses)
-
+  for word in words {
     at = pulse_index(word) else fail Problem.bad_word(:pinned, word)
     some(:note(note)) = pulses.get(at) else fail Problem.bad_word(:pinned, word)
     pulses[at] = :note(Note { ..note, is_pinned: true })
@@ -287,9 +279,6 @@ fn Mark.text(self) -> Text {
   name = write_sign(@sign)
   ending = if @times is some(times) { "]x{times}" } else { "" }
   proof number_is_plain(@times else 1)
-  prove (name + ending).cut(']').0 == name
-  prove (name + ending).cut(']').1
-    == if @times is some(times) { some("x" + signed_decimal(times)) } else { none }
   "{if @opens { "[" } else { "" }}{name}{ending}"
 }
 

@@ -57,11 +57,7 @@ pub fn Page.add_blank_line(edit self) {
 pub fn Page.add_comment(edit self, comment: Str) {
   claim @words() == (old self).words()
 
-  for line in comment.lines() {
-    invariant @words() == (old self).words()
-
-    @add_text_line("# {line}")
-  }
+  for line in comment.lines() { @add_text_line("# {line}") }
 }
 
 pub fn Page.add_line(edit self, words: [Text], is_indented: Bool = false) {
@@ -70,7 +66,6 @@ pub fn Page.add_line(edit self, words: [Text], is_indented: Bool = false) {
 
   proof joined_words_read_back(words)
   line = words.join(" ")
-  proof indent_is_skipped(line)
   @add_text_line(if is_indented { "  {line}" } else { line })
 }
 
@@ -81,8 +76,6 @@ pub fn Page.add_paragraph(edit self, words: [Text]) {
 
   var at: Size = 0
   while at < words.size {
-    invariant at <= words.size and @words() == (old self).words() + words[..at]
-
     end = min(at + words_per_line, words.size)
     @add_line(words[at..end], is_indented: true)
     at = end

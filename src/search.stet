@@ -127,7 +127,6 @@ fn extend_all(drafts: [Draft], at: Size, pulse: Pulse, limits: Limits) -> List<D
   var groups = Map<Int, List<Draft>>()
   for parent, draft in drafts {
     invariant are_grouped(groups) and all_follow(groups, drafts, at, pulse, limits)
-    invariant have_tried(groups, drafts[..parent], lanes, at, pulse, limits)
 
     for tried, lane in lanes {
       invariant are_grouped(groups) and all_follow(groups, drafts, at, pulse, limits)
@@ -135,7 +134,6 @@ fn extend_all(drafts: [Draft], at: Size, pulse: Pulse, limits: Limits) -> List<D
       invariant have_tried(groups, [draft], lanes[..tried], at, pulse, limits)
 
       next = draft.extended(at, pulse, Choice { lane, parent }, limits) else continue
-      prove next.follows(drafts, at, pulse, limits)
       add_to_group(edit groups, next)
     }
   }

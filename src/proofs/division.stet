@@ -49,12 +49,6 @@ proof fn run_at(signs: [Sign], pulses: [Pulse], player: Player, at: Int, limit: 
     == (struck(pulses[at], player) is not none
       and (run >= limit or (run == at and (carried == pulses.size or carried + run >= limit))))
 
-  prove every time in -signs.size..signs.size {
-    limits.sign_at(signs, time) == signs[if time < 0 { time + signs.size } else { time }]
-  } by {
-    wraps_once(signs, time)
-  }
-
   wraps_once(signs, at)
   wraps_once(signs, at - run - 1)
   if carried < pulses.size { wraps_once(signs, -carried - 1) }
@@ -70,12 +64,7 @@ proof fn leap_at(signs: [Sign], pulses: [Pulse], player: Player, at: Int, limit:
   if struck(pulses[at], player) is not none {
     spec earlier = last_stroke(pulses[..at], player)
     spec latest = if earlier >= 0 { earlier } else { last_stroke(pulses, player) - pulses.size }
-    prove at - pulses.size <= latest < at
     wraps_once(signs, latest)
-    prove limits.sign_at(signs, latest) is :stroke(key) and from == key
-    prove every time in latest + 1..at { limits.sign_at(signs, time) is not :stroke(_) } by {
-      wraps_once(signs, time)
-    }
   }
 }
 
@@ -116,16 +105,15 @@ proof fn player_fits_unless_flagged(
       prove can_repeat(pulses, player, allowed)
     }
   } else if plays_through and can_repeat(pulses, player, allowed) {
+    // The other way round, neither kind of flag is raised.
     prove every at in 0..pulses.size {
       not limits.breaks_stroke_limit(signs, at, allowed.strokes)
     } by {
       run_at(signs, pulses, player, at, allowed.strokes)
-      prove can_play(pulses[..at], pulses[at], player, allowed)
     }
 
     prove every at in 0..pulses.size { not limits.breaks_leap_limit(signs, at, allowed.leap) } by {
       leap_at(signs, pulses, player, at, allowed.leap)
-      prove can_play(pulses[..at], pulses[at], player, allowed)
       prove last_stroke(pulses[..at], player) >= 0 or at <= first
     }
   }

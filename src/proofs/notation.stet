@@ -39,6 +39,7 @@ proof fn same_parts(first: [Pulse], second: [Pulse]) {
   claim parts.part(first, :polos) == parts.part(second, :polos)
   claim parts.part(first, :sangsih) == parts.part(second, :sangsih)
 
+  // The reason is the same for each player.
   same_part(first, second, :polos)
   same_part(first, second, :sangsih)
 }
@@ -74,9 +75,6 @@ proof fn number_is_plain(number: Int) {
   spec digits = signed_decimal(number)
   claim digits.size > 0 and every byte in digits { '0' <= byte <= '9' }
   claim parsed_int(digits) == number and digits.parse_digits(10) == number
-
-  int_reads_back(number, 0)
-  decimal_back(number)
 }
 
 // If the heading is new, `after` has this section as well as those of `before`.
@@ -100,8 +98,6 @@ proof fn section_is_added(before: [List<u8>], label: [u8], heading: Heading, bod
 
   if body.last() is some(last) {
     section_is_added(before, label, heading, body[..body.size - 1])
-    prove heading_named(last) is none
-    prove after[..after.size - 1] == before + [label] + body[..body.size - 1]
   }
 }
 
@@ -120,7 +116,6 @@ proof fn cell_is_played(before: [List<u8>], words: [List<u8>], cell: Cell) {
   cell_is_begun(before, words, cell, words.size - 1)
   prove (before + words)[..before.size + words.size - 1] == before + words[..words.size - 1]
   prove mark_named(words[words.size - 1]) == Mark.within(cell, words.size - 1)
-  prove signs + cell.signs[..words.size - 1] + [cell.signs[words.size - 1]] == signs + cell.signs
   prove (signs + cell.signs)[signs.size..] == cell.signs
 }
 
@@ -132,9 +127,5 @@ proof fn cell_is_begun(before: [List<u8>], words: [List<u8>], cell: Cell, count:
     and reading.signs == signs + cell.signs[..count]
     and reading.cell_start == if cell.times > 1 and count > 0 { some(signs.size) } else { none }
 
-  if count > 0 {
-    cell_is_begun(before, words, cell, count - 1)
-    prove (before + words[..count])[..before.size + count - 1] == before + words[..count - 1]
-    prove mark_named(words[count - 1]) == Mark.within(cell, count - 1)
-  }
+  if count > 0 { cell_is_begun(before, words, cell, count - 1) }
 }

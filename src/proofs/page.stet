@@ -7,8 +7,6 @@ proof fn lines_join(first: [u8], second: [u8]) {
 
   if not first.is_empty() {
     spec end = first.find_or_end('\n')
-    prove end < first.size and (first + second).find_or_end('\n') == end
-    prove (first + second)[end + 1..] == first[end + 1..] + second
     lines_join(first[end + 1..], second)
   }
 }
@@ -20,22 +18,6 @@ proof fn one_line(line: [u8]) {
   prove (line + "\n").find_or_end('\n') == line.size
 }
 
-proof fn indent_is_skipped(line: [u8]) { claim ("  " + line).word_list() == line.word_list() }
-
-proof fn words_join(first: [u8], second: [u8]) {
-  claim (first + " " + second).word_list() == first.word_list() + second.word_list()
-  decreases first.size
-
-  spec start = first.word_start(0)
-  if start < first.size {
-    spec end = first.word_end(start + 1)
-    prove (first + " " + second).word_start(0) == start
-    prove (first + " " + second).word_end(start + 1) == end
-    prove (first + " " + second)[end..] == first[end..] + " " + second
-    words_join(first[end..], second)
-  }
-}
-
 proof fn joined_words_read_back(words: [List<u8>]) {
   require every word in words { is_word(word) }
   claim words.join(" ").word_list() == words
@@ -44,6 +26,5 @@ proof fn joined_words_read_back(words: [List<u8>]) {
   if words.last() is some(last) {
     prove last.word_list() == [last]
     joined_words_read_back(words[..words.size - 1])
-    words_join(words[..words.size - 1].join(" "), last)
   }
 }

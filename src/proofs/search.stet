@@ -77,10 +77,7 @@ proof fn stays_traceable(
 
   spec start = with_lanes(score.pulses, lanes_to(earlier, parent.choice))
   spec longer = with_lanes(score.pulses, lanes_to(history, next.choice))
-  prove lanes_to(history, next.choice) == lanes_to(earlier, parent.choice) + [next.choice.lane]
   prove longer[..at] == start and longer[at] == in_lane(score.pulses[at], next.choice.lane)
-  prove next.describes(longer)
-  prove every player: Player { can_play(longer[..at], longer[at], player, score.limits) }
   prove every i in 0..at { longer[..i] == start[..i] and longer[i] == start[i] }
 }
 
@@ -100,7 +97,6 @@ proof fn stay_traceable(
   claim are_traceable(drafts, history, score)
 
   prove every next in drafts { next.is_traceable(history, score) } by {
-    prove next.follows(parents, at, score.pulses[at], score.limits)
     stays_traceable(parents[next.choice.parent], earlier, next, history, score)
   }
 }
@@ -109,9 +105,6 @@ proof fn stay_traceable(
 proof fn reaches(draft: Draft, history: [List<Choice>], score: Score) {
   require history.size <= score.pulses.size, draft.is_traceable(history, score)
   claim can_reach(score, history.size)
-
-  spec start = with_lanes(score.pulses, lanes_to(history, draft.choice))
-  prove divides(start, score)
 }
 
 // The other way round, every division that fits so far is matched by a draft that's on the same
@@ -219,15 +212,4 @@ proof fn still_misses_nothing(parents: [Draft], drafts: [Draft], at: Int, score:
   }
 
   claim misses_nothing(drafts, at + 1, score)
-
-  prove every longer: List<Pulse> {
-    if longer.size == at + 1 and divides(longer, score) and fits_once(longer, score.limits) {
-      has_match(drafts, longer)
-    }
-  } by {
-    prove every i in 0..at { longer[..at][..i] == longer[..i] }
-    prove divides(longer[..at], score) and fits_once(longer[..at], score.limits)
-    prove has_match(parents, longer[..at])
-    prove has_next_pulse(longer, at, score.pulses[at], score.limits)
-  }
 }
