@@ -59,7 +59,11 @@ pub fn App.new(score: Score) -> App {
   App { score, parts: parts_of(score) }
 }
 
-fn parts_of(score: Score) -> List<Part> { Player.all.map(player => Part.of(score.pulses, player)) }
+fn parts_of(score: Score) -> List<Part> {
+  claim result == [Part.of(score.pulses, :polos), Part.of(score.pulses, :sangsih)]
+
+  Player.all.map(player => Part.of(score.pulses, player))
+}
 
 // What a command may do to the score. The claims on `apply` hold each command to its kind.
 type Kind = looks | divides | writes | recalls

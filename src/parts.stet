@@ -6,6 +6,9 @@ import ./score { Key, Player, Pulse, Sign, plays }
 pub data Part { player: Player, signs: List<Sign>, cells: List<Cell> }
 
 pub fn Part.of(pulses: [Pulse], player: Player) -> Part {
+  claim result.player == player and result.signs == part(pulses, player)
+  claim cells.written_out(result.cells) == result.signs
+
   signs = part(pulses, player)
   Part { player, cells: cells.find(signs), signs }
 }
