@@ -50,10 +50,12 @@ pub fn Document.save(edit self, score: Score, overwrites: Bool = false) {
   claim if @last_save == :saved { @score == score }
 
   // **Someone else's file** is left alone. Its own is one that it has read or tried to write.
-  claim before file_changes.Snapshot.replace_if_unchanged(seen, _, _) {
-    if not overwrites and seen.bytes is some(bytes) {
-      any own in old @own_texts { own == bytes }
-    }
+  claim never uses files except [files.read, file_changes.Snapshot.replace_if_unchanged]
+  claim before file_changes.Snapshot.replace_if_unchanged(seen, path, _) {
+    (any file_changes.snapshot(from, _) returned found { from == path and identical(found, seen) })
+      and if not overwrites and seen.bytes is some(bytes) {
+        any own in old @own_texts { own == bytes }
+      }
   }
 
   claim every own in @own_texts { (old @own_texts).has(own) or own == notation.write(score) }
