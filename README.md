@@ -50,22 +50,56 @@ sangsih:
 ```
 
 ## What's proved
-- On every pulse, the two parts together make the melody, and neither has anything else.
-- A stroke is flagged exactly when it breaks a limit, counting across the point where the cycle
-  starts again.
-- Completion never moves or frees a pinned note, and never changes the melody or the limits.
+These hold for cycles of any length, on any keys and limits.
+
+**The parts**
+- On every pulse, the two parts together make the melody, and neither has anything else. A note is
+  struck by just the players that it was given to.
 - A part's cells, each played as many times as its bracket says, give exactly that part.
+- The parts that the editor keeps for the screen are those of the current score.
 
-These are about the parts, flags and cells that the program works out. Drawing them and writing them
-as text are only tested.
+**The limits**
+- A stroke is flagged exactly when it breaks a limit, counting across the point where the cycle
+  starts again. Each flagged pulse is counted once, and `n` skips none.
 
-## What's checked on every call
-A division that completion finds is checked against the limits before it's used.
+**Completion**
+- It never moves or frees a pinned note, and never changes the melody or the limits.
+- The division that it gives is within the limits, and no other that fits comes before it in the
+  order of preference in NOTES.md.
+- It says that no division fits only if none does, and then it changes nothing in the score. The
+  pulse that it names is the first that no division gets through.
+
+**The other commands**
+- Placing or pinning a note changes no other pulse, and never the melody. Changing a limit changes no
+  pulse, and moving the cursor changes nothing in the score.
+- Entering, inserting or deleting a pulse keeps all the others, with their lanes and pins.
+- Each change to the score is kept for undo, which brings back the latest that's kept. Redo right
+  after that brings back what was undone.
+
+**The file**
+- Under each player's name, with the brackets written out, is exactly that player's part. So the
+  written parts make the written melody.
+- A score that's written and read again is unchanged, with its lanes, pins and limits. A text is
+  read as a score exactly when it holds one, as src/grammar.stet defines that.
+- Only a save writes a file, and what it writes is the score on the screen. Unless you press `O`, it
+  doesn't replace contents that it sees and that this run hasn't itself read at the start or tried
+  to write.
+
+### Where the proofs stop
+- They say what's true when a function returns. They don't rule out a crash, or say how long it takes.
+- They start from a command, and end at the parts, flags, cells and text that the program works out.
+  Which key gives which command, and what's drawn, are only tested.
+- They take the disk and the standard library on trust. Another program's write in the instant
+  between a save's last look at the file and its replacing it can be lost.
+
+No rule rests on a check at run time.
 
 ## What's only tested
-- Completion finds a division whenever there is one, with as few doubled notes as possible. That's
-  compared with trying every division of short cycles.
-- The brackets leave the fewest signs to remember, and the damping leaves only the melody sounding.
-- A saved score comes back unchanged. A power cut, a full disk or a second copy of the program
-  doesn't spoil the file.
-- The keys, the screen and undo.
+- The brackets leave the fewest signs to remember. That's compared with a slow search, on all twelve
+  signs and on parts of up to about 48 pulses.
+- The damping leaves only the melody sounding.
+- Changes are saved within a second and on quitting, and a save that fails is tried again. A power
+  cut, a full disk or a second copy of the program doesn't spoil the file.
+- How the file is laid out in lines, its comments, and the reason that's given for refusing one.
+- The keys, the screen, the rehearsal, and long runs of undo and redo.
+- Cycles of 2,048 pulses are completed and saved by the built program.

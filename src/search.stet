@@ -7,8 +7,8 @@
 part proofs/search
 
 import ./division {
-  can_play, can_reach, can_repeat, closing_run, distance, divides, is_respected, rank, rank_once,
-  fits, fits_once, in_lane, struck, with_lanes,
+  can_play, can_reach, can_repeat, closing_run, distance, divides, fits, fits_once, in_lane,
+  is_respected, rank, rank_once, struck, with_lanes,
 }
 import ./score { Key, Lane, Limits, Player, Pulse, Score, plays }
 
