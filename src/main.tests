@@ -1,8 +1,8 @@
 // These tests run the real main on a simulated machine, so waiting takes no time.
 import extra/tui
 import server/scenarios {
-  HostProcess, becomes_true, read_file, read_file_bytes, run_command, set_disk_fault, start_command,
-  write_file,
+  HostProcess, becomes_true, read_file, read_file_bytes, remove_file, run_command, set_disk_fault,
+  start_command, write_file,
 }
 
 fn screen(program: HostProcess) -> Text {
@@ -104,6 +104,30 @@ test "quitting doesn't overwrite someone else's change, and prints the work" wit
     expect program.wait_for_exit(2s) == 1 and read_file("piece.txt") == "shopping list"
     expect program.terminal_output().contains("  7 8 9")
     expect program.terminal_output().contains("something else has changed the file")
+  })
+}
+
+test "saved work that something else has replaced is printed at the end" with scenarios {
+  scenarios.run(main, autostart: false, () => {
+    program = open_piece()
+    program.type_text("789")
+    expect becomes_true(1s, () => piece_has("7 8 9"))
+    write_file("piece.txt", "shopping list")
+    program.type_text("q")
+    expect program.wait_for_exit(2s) == 1 and read_file("piece.txt") == "shopping list"
+    expect program.terminal_output().contains("  7 8 9")
+  })
+}
+
+test "saved work whose file has gone is shown as unsaved, and written at the end" with scenarios {
+  scenarios.run(main, autostart: false, () => {
+    program = open_piece()
+    program.type_text("789")
+    expect becomes_true(1s, () => piece_has("7 8 9"))
+    remove_file("piece.txt")
+    expect becomes_true(1s, () => screen(program).contains("Not saved"))
+    program.type_text("q")
+    expect program.wait_for_exit(2s) == 0 and piece_has("7 8 9")
   })
 }
 
