@@ -2,8 +2,10 @@
 import extra/tui
 import server/scenarios {
   HostProcess, becomes_true, read_file, read_file_bytes, remove_file, run_command, set_disk_fault,
-  start_command, write_file,
+  start_command, wait, write_file,
 }
+import ./samples { pulses_of }
+import ./score { Score }
 
 fn screen(program: HostProcess) -> Text {
   var pane = tui.Pane.new(80, 24, 0)
@@ -128,6 +130,61 @@ test "saved work whose file has gone is shown as unsaved, and written at the end
     expect becomes_true(1s, () => screen(program).contains("Not saved"))
     program.type_text("q")
     expect program.wait_for_exit(2s) == 0 and piece_has("7 8 9")
+  })
+}
+
+// What the composer or another program may do while the piece is open.
+type Step = type_note | overwrite | pause | remove | annotate | cut_short(u8) | put(Other)
+type Other = text | picture | another_score
+
+fn piece_opens_as(score: Score) -> Bool {
+  bytes = read_file_bytes("piece.txt") else []
+  text = bytes.utf8() else return false
+  if text.is_blank() {
+    score == Score {}
+  } else {
+    (notation.read(text) == score) catch _ { false }
+  }
+}
+
+fn contents_of(other: Other) -> List<u8> {
+  match other {
+    :text => copy "shopping list".bytes
+    :picture => [0xff, 0xd8, 0xff]
+    :another_score => notation.write(Score { pulses: pulses_of("1 2s") }).into_bytes()
+  }
+}
+
+test "whatever happens to the file, Saved is true, and the work ends up there or printed" (
+  steps: List<Step>,
+) with scenarios {
+  set_time_limit(120s)
+  scenarios.run(main, autostart: false, () => {
+    program = open_piece()
+    var score = Score {}
+    for step in steps.first_items(12) {
+      bytes = read_file_bytes("piece.txt") else []
+      match step {
+        :type_note => {
+          program.type_text("7")
+          score.pulses += pulses_of("7")
+        }
+        :overwrite => program.type_text("O")
+        :pause => {
+          wait(1s)
+          expect screen(program).contains("Saved") == piece_opens_as(score)
+        }
+        :remove => if read_file_bytes("piece.txt") is not none { remove_file("piece.txt") }
+        :annotate => write_file("piece.txt", concat([bytes, "# a remark\n"]))
+        :cut_short(size) => write_file("piece.txt", bytes.first_items(size))
+        :put(other) => write_file("piece.txt", contents_of(other))
+      }
+    }
+
+    program.type_text("q")
+    exit_code = program.wait_for_exit(2s)
+    is_printed = program.terminal_output().replace("\r\n", "\n").contains(notation.write(score))
+    expect (exit_code, is_printed) == if piece_opens_as(score) { (0, false) } else { (1, true) }
   })
 }
 
