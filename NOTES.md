@@ -41,4 +41,7 @@
   rewrites it, without any comments that were added. A missing or blank file starts a new score.
 - If something else changes the file, saving stops until `O` overwrites it. Any other failed save is
   shown and tried again. Work that's still unsaved at the end is printed, and the exit code is 1.
+- "Saved" means that the file holds the score on the screen, which is checked twice a second and at
+  the end, even if nothing was typed. A file that has gone is written again at the next change, at
+  `O` or at the end.
 - Ctrl-C and signals save the work too. Undo doesn't reach back into an earlier run.

@@ -8,9 +8,11 @@ pub type SaveStatus = saved | waiting | changed_elsewhere | failed(reason: Text)
 
 pub type Document {
   path: Path,
-  // The score that the file holds, unless the last save failed.
+  // The score that was last read from the file or saved in it.
   score: Score,
   last_save: SaveStatus = :saved,
+  // Whether the file still held that score when it was last checked.
+  last_check: SaveStatus = :saved,
   // What the file may hold if nobody else has touched it. A save that failed may still have landed.
   own_texts: List<Text>,
 }
@@ -33,10 +35,31 @@ pub fn Document.open(path: Path) -> (Document, Score) {
   (Document { path, score, own_texts: [text] }, score)
 }
 
-pub fn Document.status(self, score: Score) -> SaveStatus {
-  claim (result == :saved) == (@last_save == :saved and score == @score)
+pub fn Document.needs_save(self, score: Score) -> Bool { @last_save != :saved or score != @score }
 
-  if @last_save is :saved and score != @score { :waiting } else { @last_save }
+pub fn Document.status(self, score: Score) -> SaveStatus {
+  claim (result == :saved) == (@last_save == :saved and @last_check == :saved and score == @score)
+
+  if @last_save is not :saved { return @last_save }
+  if @last_check is not :saved { return @last_check }
+  if score == @score { :saved } else { :waiting }
+}
+
+// Finds out whether the next run would still open the saved score. The answer shows in `status`.
+pub fn Document.check_file(edit self) {
+  claim (@last_check == :saved)
+    == any Document.open(path) returned opened { path == old @path and opened.1 == @score }
+
+  (_, found) = Document.open(@path) catch e {
+    @last_check = match e {
+      io.Error(error) if error.reason != :not_utf8 => :failed(error.unquoted())
+      else => :changed_elsewhere
+    }
+
+    return
+  }
+
+  @last_check = if found == @score { :saved } else { :changed_elsewhere }
 }
 
 // A failure shows in `status`. With `overwrites`, it replaces even a file that someone has changed.
@@ -67,6 +90,7 @@ pub fn Document.save(edit self, score: Score, overwrites: Bool = false) {
 
   @score = score
   @last_save = :saved
+  @last_check = :saved
 }
 
 fn Document.replace_file(edit self, text: Str, overwrites: Bool) {

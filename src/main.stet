@@ -36,8 +36,10 @@ fn autosave(edit state: State) {
   }
 
   status = state.document.status(state.app.score)
-  if status is not :saved and ui.every("save", save_interval) {
-    state.document.save(state.app.score)
+  if state.document.needs_save(state.app.score) {
+    if ui.every("save", save_interval) { state.document.save(state.app.score) }
+  } else if ui.every("check", save_interval) {
+    state.document.check_file()
   }
 
   if status is :changed_elsewhere and ui.is_pressed(:char('O')) {
@@ -67,8 +69,10 @@ fn save_or_print(edit state: State) -> Bool {
   }
 
   claim if result { state.document.status(state.app.score) == :saved } else { Console.print called }
+  claim if result { Document.check_file called }
 
   score = state.app.score
+  state.document.check_file()
   if state.document.status(score) is not :saved { state.document.save(score) }
   reason = match state.document.status(score) {
     :saved | :waiting => return true

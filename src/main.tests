@@ -79,6 +79,21 @@ test "looking at a file doesn't rewrite it" with scenarios {
   })
 }
 
+test "nor does it once something else has taken the file away and put it back" with scenarios {
+  scenarios.run(main, autostart: false, () => {
+    by_hand = "strokes: 2 leap: 3 melody: 1 . polos: 1 . sangsih: . . pinned: # mine"
+    write_file("piece.txt", by_hand)
+    program = open_piece()
+    remove_file("piece.txt")
+    wait(2s)
+    expect screen(program).contains("Not saved") and read_file("piece.txt") is none
+    write_file("piece.txt", by_hand)
+    press(program, "", "Saved")
+    program.type_text("q")
+    expect program.wait_for_exit(2s) == 0 and read_file("piece.txt") == by_hand
+  })
+}
+
 test "a file that isn't a score is left alone" with scenarios {
   scenarios.run(main, autostart: false, () => {
     write_file("piece.txt", "shopping list")
@@ -185,6 +200,18 @@ test "whatever happens to the file, Saved is true, and the work ends up there or
     exit_code = program.wait_for_exit(2s)
     is_printed = program.terminal_output().replace("\r\n", "\n").contains(notation.write(score))
     expect (exit_code, is_printed) == if piece_opens_as(score) { (0, false) } else { (1, true) }
+  })
+}
+
+test "O brings back saved work that something else has replaced" with scenarios {
+  scenarios.run(main, autostart: false, () => {
+    program = open_piece()
+    program.type_text("789")
+    expect becomes_true(1s, () => piece_has("7 8 9"))
+    write_file("piece.txt", contents_of(each(Other.all)))
+    press(program, "", "O overwrites")
+    press(program, "O", "Saved")
+    expect piece_has("7 8 9")
   })
 }
 
