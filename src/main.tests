@@ -60,6 +60,15 @@ test "the last keys are saved after Ctrl-C, which isn't a success" with scenario
   })
 }
 
+test "the last keys are saved before Ctrl-Z suspends the program" with scenarios {
+  scenarios.run(main, autostart: false, () => {
+    program = open_piece()
+    program.type_text("12\x1a")
+    expect becomes_true(1s, () => has_left_screen(program))
+    expect piece_has("1 2")
+  })
+}
+
 test "the last keys are saved after a signal" with scenarios {
   scenarios.run(main, autostart: false, () => {
     program = open_piece()
