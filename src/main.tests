@@ -69,6 +69,17 @@ test "the last keys are saved before Ctrl-Z suspends the program" with scenarios
   })
 }
 
+test "no control key keeps a change out of the file for a second" with scenarios {
+  scenarios.run(main, autostart: false, () => {
+    program = open_piece()
+
+    // After Home, even Ctrl-H deletes nothing.
+    program.type_text("12\x1b[H{Char(u8(each(0..32)))}")
+    wait(1s)
+    expect piece_has("1 2")
+  })
+}
+
 test "the last keys are saved after a signal" with scenarios {
   scenarios.run(main, autostart: false, () => {
     program = open_piece()
