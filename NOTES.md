@@ -44,4 +44,4 @@
 - "Saved" means that the file holds the score on the screen, which is checked twice a second and at
   the end, even if nothing was typed. A file that has gone is written again at the next change, at
   `O` or at the end.
-- Ctrl-C and signals save the work too. Undo doesn't reach back into an earlier run.
+- Ctrl-C, Ctrl-Z and signals save the work too. Undo doesn't reach back into an earlier run.

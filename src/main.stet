@@ -38,6 +38,12 @@ fn autosave(edit state: State) {
   status = state.document.status(state.app.score)
   if state.document.needs_save(state.app.score) {
     if ui.every("save", save_interval) { state.document.save(state.app.score) }
+
+    // No timer runs while the program is suspended, so save first, and then pass the key on.
+    ui.intercept_keys(event => {
+      if event is :key(:char('z'), :ctrl) { state.document.save(state.app.score) }
+      false
+    })
   } else if ui.every("check", save_interval) {
     state.document.check_file()
   }
