@@ -245,6 +245,14 @@ test "a save that failed is tried again, with no key pressed" with scenarios {
   })
 }
 
+test "the screen says why a save failed, however long the file's name is" with scenarios {
+  scenarios.run(main, autostart: false, () => {
+    program = start_command("{"a".repeat(each(1, 60, 200))}/piece.txt", has_terminal: true)
+    press(program, "", "Melody")
+    press(program, "789", "no such file or folder")
+  })
+}
+
 test "of two copies that save at once, one wins and the other asks" with scenarios {
   scenarios.run(main, autostart: false, () => {
     (first, second) = (open_piece(), open_piece())

@@ -1,5 +1,6 @@
 // A Session runs the view with no terminal.
-import ./score { Score }
+import random
+import ./score { Note, Score }
 
 const left = "\x1b[D"
 const right = "\x1b[C"
@@ -132,6 +133,29 @@ test "a rehearsal goes round the cycle until another key is pressed" {
   }
 
   expect heard == "1231222"
+}
+
+// Shows one pulse of a score on the smallest terminal that README.md asks for.
+fn screen_at(score: Score, at: Size) -> Text {
+  var app = App.new(score), session = ui.Session.new((80, 24))
+  app.apply(:step(at))
+  render(edit session, edit app).text()
+}
+
+test "both players' faults are shown in full" {
+  screen = frame_after("119{home}b{right}b{right}b").text()
+  expect screen.contains("Polos strikes more than 2 in a row.  Polos leaps from 1 to 9.")
+  expect screen.contains("Sangsih strikes more than 2 in a row.  Sangsih leaps from 1 to 9.")
+}
+
+test "a long part's count isn't cut in the middle of a number" {
+  var rng = random.new(1), score = Score {}
+  for key in [9, 10] + List.filled_by(1022, _ => 1 + rng.below(10)) {
+    score.pulses.push(:note(Note { key }))
+  }
+
+  row = screen_at(score, 1).lines().first_where(line => line.contains("strike 10, damp 9"))
+  expect row is some(line) and (line.ends_with(" of 1024") or not line.contains(" of "))
 }
 
 test "a screen of any size can be drawn" (columns: u8, rows: u8) {
