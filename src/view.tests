@@ -1,6 +1,7 @@
 // A Session runs the view with no terminal.
 import random
-import ./score { Note, Score }
+import ./cells
+import ./score { Lane, Limits, Note, Pulse, Score }
 
 const left = "\x1b[D"
 const right = "\x1b[C"
@@ -156,6 +157,40 @@ test "a long part's count isn't cut in the middle of a number" {
 
   row = screen_at(score, 1).lines().first_where(line => line.contains("strike 10, damp 9"))
   expect row is some(line) and (line.ends_with(" of 1024") or not line.contains(" of "))
+}
+
+test "at 80 by 24, no fault or count is cut off, on any score" (seed: u64) {
+  set_time_limit(120s)
+  var rng = random.new(seed)
+  lanes: List<Lane> = [:both, :both, :both, :polos, :sangsih]
+  score = Score {
+    pulses: List.filled_by([4, 40, 1200][rng.below(3)], _ => {
+      Pulse.note(Note { key: 1 + rng.below(10), lane: lanes[rng.below(lanes.size)] })
+    }),
+    limits: Limits { strokes: [1, 2, 10, 1000][rng.below(4)], leap: rng.below(10) },
+  }
+
+  var app = App.new(score), session = ui.Session.new((80, 24))
+  for _ in 0..4 {
+    screen = render(edit session, edit app).text()
+    expect not screen.contains("…")
+    for part in app.parts {
+      name = part.player.title
+      expect screen.contains("{name} strikes more than {score.limits.strokes} in a row.")
+        == limits.is_one_too_many(part.signs, app.cursor, score.limits.strokes)
+      if limits.wide_leap(part.signs, app.cursor, score.limits.leap) is some(leap) {
+        expect screen.contains("{name} leaps from {leap.from} to {leap.to}.")
+      }
+
+      row = screen.lines().first_where(line => line.contains(name) and line.contains("remember"))
+      count = "remember {cells.signs_to_remember(part.cells)}"
+      expect row is some(line)
+        and (line.ends_with("{count} of {score.pulses.size}")
+          or (score.pulses.size >= 1000 and line.ends_with(count)))
+    }
+
+    if app.cursor + 1 < score.pulses.size { app.apply(:step(1)) }
+  }
 }
 
 test "a screen of any size can be drawn" (columns: u8, rows: u8) {
