@@ -4,7 +4,7 @@ import io
 import ./notation
 import ./score { Score }
 
-pub type SaveStatus = saved | waiting | changed_elsewhere | failed(reason: Text)
+pub type SaveStatus = saved | waiting | changed_elsewhere | failed(io.Error)
 
 pub type Document {
   path: Path,
@@ -52,7 +52,7 @@ pub fn Document.check_file(edit self) {
 
   (_, found) = Document.open(@path) catch e {
     @last_check = match e {
-      io.Error(error) if error.reason != :not_utf8 => :failed(error.unquoted())
+      io.Error(error) if error.reason != :not_utf8 => :failed(error)
       else => :changed_elsewhere
     }
 
@@ -84,7 +84,7 @@ pub fn Document.save(edit self, score: Score, overwrites: Bool = false) {
   claim every own in @own_texts { (old @own_texts).has(own) or own == notation.write(score) }
 
   @replace_file(notation.write(score), overwrites) catch e {
-    @last_save = if e.reason is :changed { :changed_elsewhere } else { :failed(e.unquoted()) }
+    @last_save = if e.reason is :changed { :changed_elsewhere } else { :failed(e) }
     return
   }
 

@@ -60,7 +60,11 @@ fn draw_player(edit frame: Frame, row: Int, part: Part, at: Size) {
   description = action.describe()
   frame.put(action_column, row, description, Style { color, bold: true })
 
-  memory = "remember {cells.signs_to_remember(part.cells)} of {part.signs.size}"
-  memory_column = max(frame.columns - 1 - memory.size, action_column + description.size + 1)
+  // Where there's no room for the total, it's left out, since the title has it too.
+  free_column = action_column + description.size + 1
+  count = "remember {cells.signs_to_remember(part.cells)}"
+  with_total = "{count} of {part.signs.size}"
+  memory = if free_column + with_total.size <= frame.columns { with_total } else { count }
+  memory_column = max(frame.columns - 1 - memory.size, free_column)
   frame.put(memory_column, row, memory, Style { color })
 }

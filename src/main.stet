@@ -83,7 +83,7 @@ fn save_or_print(edit state: State) -> Bool {
   reason = match state.document.status(score) {
     :saved | :waiting => return true
     :changed_elsewhere => "something else has changed the file"
-    :failed(why) => why
+    :failed(error) => error.unquoted()
   }
 
   Console.print(notation.write(score))

@@ -44,8 +44,16 @@ pub fn show(edit app: App, saving: SaveStatus) {
     ui.canvas((edit frame) => sheet.draw(edit frame, app))
     ui.separator()
     ui.canvas(height: :fixed(2), (edit frame) => instruments.draw(edit frame, app))
-    status_line(app)
-    help_line(writing_keys)
+
+    // If both players break a limit, the second needs a line too, and takes one from the help.
+    faults = faults_at_cursor(app)
+    status_line(app, faults.first())
+    if app.notice is none and faults is [_, second] {
+      ui.label(" {second}", style: warning)
+    } else {
+      help_line(writing_keys)
+    }
+
     help_line(dividing_keys)
 
     ui.on_event(event => {
@@ -71,7 +79,7 @@ fn title_line(app: App, saving: SaveStatus) {
       :changed_elsewhere => {
         ui.label("Not saved: something else has changed the file. O overwrites it.", style: warning)
       }
-      :failed(reason) => ui.label("Not saved: {reason}", style: warning)
+      :failed(error) => ui.label("Not saved: {error.reason}", style: warning)
     }
   })
 }
@@ -93,13 +101,12 @@ fn limits_line(score: Score) {
   })
 }
 
-fn status_line(app: App) {
-  faults = faults_at_cursor(app)
+fn status_line(app: App, fault: Str?) {
   (text, style): (Text, Style) = match app.notice {
     none if app.score.pulses.is_empty() =>
       ("Type a melody. Keys go from 1 up to 10, which is typed as 0.", success)
-    none if faults.is_empty() => ("* is pinned, ! breaks a limit, and x damps a key.", muted)
-    none => (faults.join("  "), warning)
+    none if fault is some(why) => (why, warning)
+    none => ("* is pinned, ! breaks a limit, and x damps a key.", muted)
     some(:completed(0)) => ("Complete. No note had to move.", success)
     some(:completed(moved)) => ("Complete. {moved.with_noun("note", "notes")} moved.", success)
     some(:no_fit(:stuck_at(at))) =>
@@ -111,13 +118,14 @@ fn status_line(app: App) {
   ui.label(" {text}", style: style)
 }
 
-// Says why the pulse is flagged.
+// Says why the pulse is flagged, in a line for each player who breaks a limit there.
 fn faults_at_cursor(app: App) -> List<Text> {
   (at, allowed) = (app.cursor, app.score.limits)
-  var faults = List<Text>()
-  if at == app.score.pulses.size { return faults }
+  var lines = List<Text>()
+  if at == app.score.pulses.size { return lines }
 
   for part in app.parts {
+    var faults = List<Text>()
     if limits.is_one_too_many(part.signs, at, allowed.strokes) {
       faults.push("{part.player.title} strikes more than {allowed.strokes} in a row.")
     }
@@ -125,9 +133,11 @@ fn faults_at_cursor(app: App) -> List<Text> {
     if limits.wide_leap(part.signs, at, allowed.leap) is some(leap) {
       faults.push("{part.player.title} leaps from {leap.from} to {leap.to}.")
     }
+
+    if not faults.is_empty() { lines.push(faults.join("  ")) }
   }
 
-  faults
+  lines
 }
 
 fn help_line(keys: [(Str, Str)]) {
