@@ -50,6 +50,9 @@ pub fn Document.check_file(edit self) {
   claim (@last_check == :saved)
     == any Document.open(path) returned opened { path == old @path and opened.1 == @score }
 
+  // What it finds there never becomes this program's to replace.
+  claim @own_texts == old @own_texts and @score == old @score and @last_save == old @last_save
+
   (_, found) = Document.open(@path) catch e {
     @last_check = match e {
       io.Error(error) if error.reason != :not_utf8 => :failed(error)
