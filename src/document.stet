@@ -53,7 +53,10 @@ pub fn Document.check_file(edit self) {
   // What it finds there never becomes this program's to replace.
   claim @own_texts == old @own_texts and @score == old @score and @last_save == old @last_save
 
-  (_, found) = Document.open(@path) catch e {
+  (_, found) = {
+    refuse_pipe(@path)
+    Document.open(@path)
+  } catch e {
     @last_check = match e {
       io.Error(error) if error.reason != :not_utf8 => :failed(error)
       else => :changed_elsewhere
@@ -97,6 +100,7 @@ pub fn Document.save(edit self, score: Score, overwrites: Bool = false) {
 }
 
 fn Document.replace_file(edit self, text: Str, overwrites: Bool) {
+  refuse_pipe(@path)
   seen = file_changes.snapshot(@path)
   if seen.bytes is some(bytes) and not overwrites {
     own = @own_texts.first_where(each => each.bytes == bytes) else fail io.error(@path, :changed)
@@ -106,4 +110,9 @@ fn Document.replace_file(edit self, text: Str, overwrites: Bool) {
   @own_texts.push_unique(text)
   seen.replace_if_unchanged(@path, text)
   @own_texts = [text]
+}
+
+// A pipe can be read only once. Reading it again would wait for ever, with the screen frozen.
+fn refuse_pipe(path: Path) {
+  if io.stat(path) is some(stat) and stat.kind is :pipe { fail io.error(path, :not_file) }
 }
