@@ -9,6 +9,13 @@
   successive strokes, however many pulses lie between them.
 - **What do the numbers name?** Here they are the ten keys of a gangsa, 1 to 10 from the lowest, and
   not degrees of a scale. So a leap is the distance that the mallet travels.
+- **May the program write a second file?** Here it doesn't. So work that can't be saved is only
+  printed, and is lost if the terminal is closed while the title says "Not saved". And there's no way
+  back to an earlier run's score, or to what `O` overwrote. A rescue copy and a backup beside the
+  file would cover these.
+- **Should the file end with a mark?** Here it doesn't, so that it's easy to write by hand. A copy
+  that's cut short inside its list of pins then opens with no warning, and with pins lost or wrong:
+  16 becomes 1. A mark would catch that, but today's files don't have one.
 
 ## Rules that must always hold
 1. Together the two parts play my melody, pulse for pulse: no note is lost, added or changed.
@@ -36,11 +43,14 @@
 - When nothing fits even the first pulses, the cursor goes to the pulse at which that becomes so.
 - A bracket covers a cell that's repeated at once, over four pulses or more. Brackets don't nest, or
   cross the end of the cycle. "Remember 8 of 16" counts the signs in the bracketed part.
+- On a narrow screen, a long part's count may leave out its total. Where both players break a limit,
+  the second's reasons take the place of a line of help.
 - Parts that break the limits are still saved, with a comment that says so.
 - A file may be edited by hand, but it's refused unless its parts make its melody. The next change
   rewrites it, without any comments that were added. A missing or blank file starts a new score.
 - If something else changes the file, saving stops until `O` overwrites it. Any other failed save is
-  shown and tried again. Work that's still unsaved at the end is printed, and the exit code is 1.
+  shown and tried again. Work that's still unsaved at the end is printed, and the exit code is 1,
+  unless a signal ended the run. A score that came through a pipe can't be saved.
 - "Saved" means that the file holds the score on the screen, which is checked twice a second and at
   the end, even if nothing was typed. A file that has gone is written again at the next change, at
   `O` or at the end.

@@ -53,8 +53,8 @@ sangsih:
 These hold for cycles of any length, on any keys and limits.
 
 **The parts**
-- On every pulse, the two parts together make the melody, and neither has anything else. A note is
-  struck by just the players that it was given to.
+- On every pulse, the two parts together make the melody, and neither has anything else. (A hold
+  after a rest is a rest in both.) A note is struck by just the players that it was given to.
 - A part's cells, each played as many times as its bracket says, give exactly that part.
 - The parts that the editor keeps for the screen are those of the current score.
 
@@ -88,7 +88,8 @@ These hold for cycles of any length, on any keys and limits.
 ### Where the proofs stop
 - They say what's true when a function returns. They don't rule out a crash, or say how long it takes.
 - They start from a command, and end at the parts, flags, cells and text that the program works out.
-  Which key gives which command, and what's drawn, are only tested.
+  Which key gives which command, what's drawn, and that the editor opens on the score that was read,
+  are only tested.
 - They take the disk and the standard library on trust. Another program's write in the instant
   between a save's last look at the file and its replacing it can be lost.
 
@@ -98,8 +99,10 @@ No rule rests on a check at run time.
 - The brackets leave the fewest signs to remember. That's compared with a slow search, on all twelve
   signs and on parts of up to about 48 pulses.
 - The damping leaves only the melody sounding.
-- Changes are saved within a second and on quitting, and a save that fails is tried again. A power
-  cut, a full disk or a second copy of the program doesn't spoil the file.
+- Changes are saved within a second, on quitting and before Ctrl-Z, and a save that fails is tried
+  again. A power cut, a full disk or a second copy of the program doesn't spoil the file.
+- If the file is replaced or removed, the screen stops saying "Saved" within a second. At the end,
+  the work is in the file or else printed.
 - How the file is laid out in lines, its comments, and the reason that's given for refusing one.
 - The keys, the screen, the rehearsal, and long runs of undo and redo.
 - Cycles of 2,048 pulses are completed and saved by the built program.
