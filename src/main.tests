@@ -1,8 +1,8 @@
 // These tests run the real main on a simulated machine, so waiting takes no time.
 import extra/tui
 import server/scenarios {
-  HostProcess, becomes_true, read_file, read_file_bytes, remove_file, run_command, set_disk_fault,
-  start_command, wait, write_file,
+  HostProcess, becomes_true, main_host, read_file, read_file_bytes, remove_file, run_command,
+  set_disk_fault, start_command, wait, write_file,
 }
 import ./samples { pulses_of }
 import ./score { Score }
@@ -19,8 +19,8 @@ fn press(program: HostProcess, keys: Str, expected: Str) {
   expect becomes_true(2s, () => screen(program).contains(expected))
 }
 
-fn open_piece() -> HostProcess {
-  program = start_command("piece.txt", has_terminal: true)
+fn open_piece(path: Str = "piece.txt") -> HostProcess {
+  program = start_command(path, has_terminal: true)
   press(program, "", "Melody")
   program
 }
@@ -285,5 +285,75 @@ test "it says so if there's no terminal" with scenarios {
     result = run_command("piece.txt")
     expect result.exit_code == 1 and result.stderr.contains("can't use the terminal")
     expect read_file("piece.txt") is none
+  })
+}
+
+fn score_in(path: Str) -> Score? {
+  some(notation.read(try read_file(path))) catch _ { none }
+}
+
+fn has_rescue_folder() -> Bool { main_host().run_function(() => io.exists("kotekan-rescue")) }
+
+fn has_printed(program: HostProcess, score: Score) -> Bool {
+  program.terminal_output().replace("\r\n", "\n").contains(notation.write(score))
+}
+
+// Leaves eight notes on the screen, and someone else's text in the file.
+fn open_replaced_piece() -> HostProcess {
+  program = open_piece()
+  program.type_text("1234")
+  expect becomes_true(1s, () => piece_has("1 2 3 4"))
+  write_file("piece.txt", "my list")
+  press(program, "5678", "Not saved")
+  program
+}
+
+// This is as near as a simulated terminal comes to it. test/real_terminal.py closes a real one.
+fn close_terminal(program: HostProcess) {
+  program.close_input()
+  program.signal(:hup)
+}
+
+test "closing the terminal leaves unsaved work in a rescue copy" with scenarios {
+  scenarios.run(main, autostart: false, () => {
+    program = open_replaced_piece()
+    close_terminal(program)
+    expect program.wait_for_exit(2s) == 129 and read_file("piece.txt") == "my list"
+    expect score_in("kotekan-rescue/1.txt") == Score { pulses: pulses_of("1 2 3 4 5 6 7 8") }
+  })
+}
+
+test "a rescue copy takes the first name that's free, and the message gives it" with scenarios {
+  scenarios.run(main, autostart: false, () => {
+    earlier = notation.write(Score { pulses: pulses_of("1 2s") })
+    write_file("kotekan-rescue/1.txt", "")
+    write_file("kotekan-rescue/3.txt", earlier)
+    program = open_piece("missing/piece.txt")
+    program.type_text("345\x1b[Hbq")
+    score = Score { pulses: pulses_of("3b 4 5") }
+    expect program.wait_for_exit(2s) == 1 and has_printed(program, score)
+    expect program.terminal_output().contains("kotekan-rescue/2.txt")
+    expect score_in("kotekan-rescue/2.txt") == score
+    expect read_file("kotekan-rescue/1.txt") == "" and read_file("kotekan-rescue/3.txt") == earlier
+  })
+}
+
+test "it says so if no rescue copy can be made" with scenarios {
+  scenarios.run(main, autostart: false, () => {
+    write_file("kotekan-rescue", "my list")
+    program = open_piece("missing/piece.txt")
+    program.type_text("345\x1b[Hbq")
+    expect program.wait_for_exit(2s) == 1 and read_file("kotekan-rescue") == "my list"
+    expect has_printed(program, Score { pulses: pulses_of("3b 4 5") })
+    expect program.terminal_output().contains("no rescue copy could be made")
+  })
+}
+
+test "work that O has saved needs no rescue copy, nor its folder" with scenarios {
+  scenarios.run(main, autostart: false, () => {
+    program = open_replaced_piece()
+    program.type_text("Oq")
+    expect program.wait_for_exit(2s) == 0 and not has_rescue_folder()
+    expect score_in("piece.txt") == Score { pulses: pulses_of("1 2 3 4 5 6 7 8") }
   })
 }

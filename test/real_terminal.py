@@ -1,0 +1,57 @@
+#!/usr/bin/env python3
+"""What a simulated terminal can't show: the built program on a real one, which may be closed."""
+import fcntl, os, pty, re, select, signal, struct, tempfile, termios, time
+from pathlib import Path
+
+FOLDER = os.getcwd()
+
+
+def wait_until(is_done):
+    deadline = time.time() + 20
+    while not is_done():
+        assert time.time() < deadline, "it didn't happen in time"
+        time.sleep(0.01)
+
+
+class Run:
+    def __init__(self, path):
+        self.child, self.terminal = pty.fork()
+        if self.child == 0:
+            os.execve(os.environ["PROGRAM"], ["kotekan", path], {**os.environ, "TERM": "xterm"})
+        fcntl.ioctl(self.terminal, termios.TIOCSWINSZ, struct.pack("HHHH", 24, 80, 0, 0))
+        self.output = b""
+        self.press(b"", b"Melody")
+
+    def has_shown(self, text):
+        while text not in self.output and select.select([self.terminal], [], [], 0)[0]:
+            self.output += os.read(self.terminal, 65536)
+        return text in self.output
+
+    def press(self, keys, expected):
+        os.write(self.terminal, keys)
+        wait_until(lambda: self.has_shown(expected))
+
+    def exit_code(self):
+        return os.waitstatus_to_exitcode(os.waitpid(self.child, 0)[1])
+
+
+def melody_in(path):
+    text = Path(path).read_text()
+    return " ".join(re.search(r"melody:([^:]*?)\w+:", text).group(1).split())
+
+
+def closing_the_terminal():
+    run = Run("s.txt")
+    run.press(b"1234", b"")
+    wait_until(lambda: os.path.exists("s.txt") and melody_in("s.txt") == "1 2 3 4")
+    Path("s.txt").write_text("my list")
+    run.press(b"5678", b"Not saved")
+    os.close(run.terminal)
+    assert run.exit_code() == -signal.SIGHUP and Path("s.txt").read_text() == "my list"
+    assert melody_in("kotekan-rescue/1.txt") == "1 2 3 4 5 6 7 8"
+
+
+signal.alarm(120)
+for check in [closing_the_terminal]:
+    os.chdir(tempfile.mkdtemp(dir=FOLDER))
+    check()
