@@ -190,36 +190,41 @@ fn contents_of(other: Other) -> List<u8> {
   }
 }
 
+// Returns the score that's then on the screen.
+fn take_steps(program: HostProcess, steps: [Step]) -> Score {
+  var score = Score {}
+  for step in steps.first_items(12) {
+    bytes = read_file_bytes("piece.txt") else []
+    match step {
+      :type_note => {
+        program.type_text("7")
+        score.pulses += pulses_of("7")
+      }
+      :overwrite => program.type_text("O")
+      :pause => {
+        wait(1s)
+        expect screen(program).contains("Saved") == piece_opens_as(score)
+      }
+      :remove => if read_file_bytes("piece.txt") is not none { remove_file("piece.txt") }
+      :annotate => write_file("piece.txt", concat([bytes, "# a remark\n"]))
+      :cut_short(size) => write_file("piece.txt", bytes.first_items(size))
+      :put(other) => write_file("piece.txt", contents_of(other))
+    }
+  }
+
+  score
+}
+
 test "whatever happens to the file, Saved is true, and the work ends up there or printed" (
   steps: List<Step>,
 ) with scenarios {
   set_time_limit(120s)
   scenarios.run(main, autostart: false, () => {
     program = open_piece()
-    var score = Score {}
-    for step in steps.first_items(12) {
-      bytes = read_file_bytes("piece.txt") else []
-      match step {
-        :type_note => {
-          program.type_text("7")
-          score.pulses += pulses_of("7")
-        }
-        :overwrite => program.type_text("O")
-        :pause => {
-          wait(1s)
-          expect screen(program).contains("Saved") == piece_opens_as(score)
-        }
-        :remove => if read_file_bytes("piece.txt") is not none { remove_file("piece.txt") }
-        :annotate => write_file("piece.txt", concat([bytes, "# a remark\n"]))
-        :cut_short(size) => write_file("piece.txt", bytes.first_items(size))
-        :put(other) => write_file("piece.txt", contents_of(other))
-      }
-    }
-
+    score = take_steps(program, steps)
     program.type_text("q")
-    exit_code = program.wait_for_exit(2s)
-    is_printed = program.terminal_output().replace("\r\n", "\n").contains(notation.write(score))
-    expect (exit_code, is_printed) == if piece_opens_as(score) { (0, false) } else { (1, true) }
+    outcome = (program.wait_for_exit(2s), has_printed(program, score))
+    expect outcome == if piece_opens_as(score) { (0, false) } else { (1, true) }
   })
 }
 
@@ -355,5 +360,55 @@ test "work that O has saved needs no rescue copy, nor its folder" with scenarios
     program.type_text("Oq")
     expect program.wait_for_exit(2s) == 0 and not has_rescue_folder()
     expect score_in("piece.txt") == Score { pulses: pulses_of("1 2 3 4 5 6 7 8") }
+  })
+}
+
+type Ending = quit | interrupt | close_terminal | end_input | term | int | hup | quit_signal
+
+fn end_run(program: HostProcess, ending: Ending) {
+  // A signal would overtake the keys that haven't been read yet.
+  if ending is not :quit and ending is not :interrupt { wait(10ms) }
+  match ending {
+    :quit => program.type_text("q")
+    :interrupt => program.type_text("\x03")
+    :close_terminal => close_terminal(program)
+    :end_input => program.close_input()
+    :term => program.signal(:term)
+    :int => program.signal(:int)
+    :hup => program.signal(:hup)
+    :quit_signal => program.signal(:quit)
+  }
+}
+
+fn all_files() -> Map<Text, List<u8>> { main_host().edit_disk(disk => disk.files) }
+
+test "however a run ends, the work is in its file or in one new copy, and nothing else changes" (
+  steps: List<Step>,
+  ending: Ending,
+  earlier_copies: [Other?; 3],
+) with scenarios {
+  set_time_limit(120s)
+  scenarios.run(main, autostart: false, () => {
+    for at, earlier in earlier_copies {
+      if earlier is some(other) {
+        write_file("kotekan-rescue/{at + 1}.txt", contents_of(other))
+      }
+    }
+
+    var expected = all_files()
+    program = open_piece()
+    score = take_steps(program, steps)
+    end_run(program, ending)
+    expect program.wait_for_exit(2s) is not none
+
+    if read_file_bytes("piece.txt") is some(bytes) { expected["piece.txt"] = bytes }
+    if piece_opens_as(score) {
+      expect has_rescue_folder() == earlier_copies.any(earlier => earlier is not none)
+    } else {
+      free = earlier_copies.find_where(earlier => earlier is none) else earlier_copies.size
+      expected["kotekan-rescue/{free + 1}.txt"] = notation.write(score).into_bytes()
+    }
+
+    expect all_files() == expected
   })
 }
