@@ -1,18 +1,6 @@
 # Notes
 
 ## Open questions about the spec
-- **Who plays a note that hasn't been divided yet?** The parts must *always* reproduce the melody,
-  yet a passage can be *partly* divided. So no note is ever without a player: a new one waits,
-  unpinned, in the polos lane. Placing a note by hand pins it, and a partly divided passage is one
-  in which only some notes are pinned.
-- **Does a long gap excuse a leap?** Here it doesn't. A leap is measured between one player's
-  successive strokes, however many pulses lie between them.
-- **What do the numbers name?** Here they are the ten keys of a gangsa, 1 to 10 from the lowest, and
-  not degrees of a scale. So a leap is the distance that the mallet travels.
-- **May the program write a second file?** Here it doesn't. So work that can't be saved is only
-  printed, and is lost if the terminal is closed while the title says "Not saved". And there's no way
-  back to an earlier run's score, or to what `O` overwrote. A rescue copy and a backup beside the
-  file would cover these.
 - **Should the file end with a mark?** Here it doesn't, so that it's easy to write by hand. A copy
   that's cut short inside its list of pins then opens with no warning, and with pins lost or wrong:
   16 becomes 1. A mark would catch that, but today's files don't have one.
@@ -26,8 +14,15 @@
    changes nothing.
 5. A part with its brackets written out is exactly the part that I made.
 6. What I saved comes back as I left it, and a file that isn't mine to replace is left alone.
+7. When a run ends, my work is in its file or in a rescue copy, unless neither can be written.
+8. A rescue copy never replaces anything.
 
 ## Other rules
+- No note is ever without a player: a new one waits, unpinned, in the polos lane. Placing a note by
+  hand pins it, and a partly divided passage is one in which only some notes are pinned.
+- The numbers are the ten keys of a gangsa, 1 to 10 from the lowest, and not degrees of a scale. So a
+  leap is the distance that the mallet travels.
+- A leap is measured between one player's successive strokes, however many pulses lie between them.
 - Both players have the same limits. They start at 2 strokes in a row and leaps of 3 keys.
 - Strokes are in a row when they're on adjacent pulses, so a hold or a rest ends the run. A player
   who strikes on every pulse never pauses, and so breaks any limit.
@@ -49,8 +44,14 @@
 - A file may be edited by hand, but it's refused unless its parts make its melody. The next change
   rewrites it, without any comments that were added. A missing or blank file starts a new score.
 - If something else changes the file, saving stops until `O` overwrites it. Any other failed save is
-  shown and tried again. Work that's still unsaved at the end is printed, and the exit code is 1,
-  unless a signal ended the run. A score that came through a pipe can't be saved.
+  shown and tried again. Work that's still unsaved at the end gets a rescue copy and is printed,
+  even if the score is empty or unchanged, and the exit code is 1, unless a signal ended the run. A
+  score that came through a pipe can't be saved.
+- The rescue copy is the only second file. There are no backups, and `O` is final. The program writes
+  nowhere but the score's file and `kotekan-rescue`, which may be a link to a folder. A run whose
+  work is saved makes neither a copy nor the folder.
+- A name in `kotekan-rescue` is taken by anything at all, even an empty file, a folder, a broken link
+  or a copy that another run is still writing.
 - "Saved" means that the file holds the score on the screen, which is checked twice a second and at
   the end, even if nothing was typed. A file that has gone is written again at the next change, at
   `O` or at the end.

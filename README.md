@@ -49,6 +49,16 @@ sangsih:
   [. 4 5 . . 5 . 4]x2
 ```
 
+### If your work can't be saved
+The title says "Not saved", and why. If the run ends like that, even because you closed the
+terminal, **look in the folder `kotekan-rescue`**, inside the folder where you started the program.
+Your work is there under the first of `1.txt`, `2.txt` and so on that was free. It's an ordinary
+score, so open it, or move it to where you want it:
+
+    tmp/kotekan kotekan-rescue/1.txt
+
+The work is printed too, and the closing message names the copy, or says that none could be made.
+
 ## What's proved
 These hold for cycles of any length, on any keys and limits.
 
@@ -81,9 +91,11 @@ These hold for cycles of any length, on any keys and limits.
   written parts make the written melody.
 - A score that's written and read again is unchanged, with its lanes, pins and limits. A text is
   read as a score exactly when it holds one, as src/grammar.stet defines that.
-- Only a save writes a file, and what it writes is the score on the screen. Unless you press `O`, it
-  doesn't replace contents that it sees and that this run hasn't itself read at the start or tried
-  to write.
+- Only a save or a rescue copy writes a file, and what it writes is the score on the screen. Unless
+  you press `O`, a save doesn't replace contents that it sees and that this run hasn't itself read at
+  the start or tried to write.
+- When the editor ends, a rescue copy is tried exactly if the work isn't found or saved in its file,
+  and before anything is printed. It's only ever written by a call that refuses a name that's taken.
 
 ### Where the proofs stop
 - They say what's true when a function returns. They don't rule out a crash, or say how long it takes.
@@ -101,8 +113,9 @@ No rule rests on a check at run time.
 - The damping leaves only the melody sounding.
 - Changes are saved within a second, on quitting and before Ctrl-Z, and a save that fails is tried
   again. A power cut, a full disk or a second copy of the program doesn't spoil the file.
-- If the file is replaced or removed, the screen stops saying "Saved" within a second. At the end,
-  the work is in the file or else printed.
+- If the file is replaced or removed, the screen stops saying "Saved" within a second.
+- After `q`, Ctrl-C, a signal or closing the terminal, the work is in its file, or else in a rescue
+  copy under the first free name. Runs that end together each get their own.
 - How the file is laid out in lines, its comments, and the reason that's given for refusing one.
 - The keys, the screen, the rehearsal, and long runs of undo and redo.
 - Cycles of 2,048 pulses are completed and saved by the built program.

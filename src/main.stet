@@ -10,6 +10,7 @@ import extra/term_ui as ui
 import ./app { App }
 import ./document { Document }
 import ./notation
+import ./rescue
 import ./view
 
 // Divides a melody between two players, and keeps their parts in FILE.
@@ -17,9 +18,10 @@ data Options { file: cli.File }
 
 Options is cli.Cli { file as "FILE" }
 
-// Nothing writes a file but a save, and only these two functions save.
-claim never uses files except [files.read, Document.save]
-claim never uses Document.save except [autosave, save_or_print]
+// Nothing writes a file but a save or a rescue, and only these two functions do either.
+claim never uses files except [files.read, Document.save, rescue.save_copy]
+claim never uses Document.save except [autosave, save_or_rescue]
+claim never uses rescue.save_copy except [save_or_rescue]
 
 // How long the program has to finish after a signal such as SIGTERM.
 const time_to_stop = 5s
@@ -68,14 +70,21 @@ fn run_on_screen(edit state: State) -> ui.Ending {
   ending
 }
 
-// Returns false if the work couldn't be saved, in which case it's printed so that it isn't lost.
-fn save_or_print(edit state: State) -> Bool {
+// Returns false if the work couldn't be saved, in which case it's copied and printed.
+fn save_or_rescue(edit state: State) -> Bool {
   claim before Document.save(_, score, overwrites) {
     score == old state.app.score and not overwrites
   }
 
   claim if result { state.document.status(state.app.score) == :saved } else { Console.print called }
   claim if result { Document.check_file called }
+
+  // **Work that isn't in its file** goes to a rescue copy, and no other work does.
+  claim result == rescue.save_copy never called
+  claim before rescue.save_copy(score) { score == old state.app.score }
+
+  // Printing can block or end the program if the terminal has gone, so it comes last.
+  claim before Console.print(_) { rescue.save_copy called }
 
   score = state.app.score
   state.document.check_file()
@@ -86,12 +95,20 @@ fn save_or_print(edit state: State) -> Bool {
     :failed(error) => error.unquoted()
   }
 
+  outcome = "there's a rescue copy in {rescue.save_copy(score).display()}" catch error {
+    "no rescue copy could be made: {error.unquoted()}"
+  }
+
   Console.print(notation.write(score))
   io.print_error("kotekan: can't save the parts, so they're printed above: {reason}")
+  io.print_error("kotekan: {outcome}")
   false
 }
 
 fn main() -> u8 {
+  // However the editor ends, its work is then looked after.
+  claim after App.new(_) returned _ { save_or_rescue called }
+
   options = cli.read<Options>("kotekan") catch e { return cli.report(e) }
   (document, score) = Document.open(options.file.path()) catch e {
     return match e {
@@ -108,5 +125,5 @@ fn main() -> u8 {
     io.report(1, "kotekan: can't use the terminal: {e}")
   }
 
-  if save_or_print(edit state) { exit_code } else { 1 }
+  if save_or_rescue(edit state) { exit_code } else { 1 }
 }

@@ -363,6 +363,24 @@ test "work that O has saved needs no rescue copy, nor its folder" with scenarios
   })
 }
 
+test "runs that end together each get a rescue copy of their own" with scenarios {
+  scenarios.run(main, autostart: false, () => {
+    melodies = ["1", "2", "3"]
+    programs = melodies.map(_ => open_piece("missing/piece.txt"))
+
+    // On a slow disk, each is still writing when the others begin.
+    set_disk_fault(:slow(each(1ms, 100ms, 2s)))
+    for at, program in programs { program.type_text("{melodies[at]}q") }
+    for at, program in programs {
+      expect program.wait_for_exit(60s) == 1
+      (_, some(path)) = program.terminal_output().trim().cut_last(' ') else panic("no message")
+      expect score_in(path) == Score { pulses: pulses_of(melodies[at]) }
+    }
+
+    expect all_files().size == programs.size
+  })
+}
+
 type Ending = quit | interrupt | close_terminal | end_input | term | int | hup | quit_signal
 
 fn end_run(program: HostProcess, ending: Ending) {

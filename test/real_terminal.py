@@ -51,7 +51,17 @@ def closing_the_terminal():
     assert melody_in("kotekan-rescue/1.txt") == "1 2 3 4 5 6 7 8"
 
 
+def closing_several_together():
+    runs = {key: Run("missing/s.txt") for key in "12345678"}
+    for key, run in runs.items():
+        run.press(key.encode(), b"Not saved")
+    for run in runs.values():
+        os.close(run.terminal)
+    assert all(run.exit_code() == -signal.SIGHUP for run in runs.values())
+    assert sorted(melody_in(copy) for copy in Path("kotekan-rescue").iterdir()) == list(runs)
+
+
 signal.alarm(120)
-for check in [closing_the_terminal]:
+for check in [closing_the_terminal, closing_several_together]:
     os.chdir(tempfile.mkdtemp(dir=FOLDER))
     check()
