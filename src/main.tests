@@ -381,6 +381,20 @@ test "runs that end together each get a rescue copy of their own" with scenarios
   })
 }
 
+test "closing the terminal just after quitting doesn't stop the rescue copy" with scenarios {
+  scenarios.run(main, autostart: false, () => {
+    program = open_piece("missing/piece.txt")
+    press(program, "345", "Not saved")
+    set_disk_fault(:slow(50ms))
+    program.type_text("q")
+    wait(60ms)
+    expect has_left_screen(program)
+    close_terminal(program)
+    expect program.wait_for_exit(10s) == 129
+    expect score_in("kotekan-rescue/1.txt") == Score { pulses: pulses_of("3 4 5") }
+  })
+}
+
 type Ending = quit | interrupt | close_terminal | end_input | term | int | hup | quit_signal
 
 fn end_run(program: HostProcess, ending: Ending) {

@@ -61,7 +61,14 @@ def closing_several_together():
     assert sorted(melody_in(copy) for copy in Path("kotekan-rescue").iterdir()) == list(runs)
 
 
+def a_rarer_signal():
+    run = Run("missing/s.txt")
+    run.press(b"345", b"Not saved")
+    os.kill(run.child, signal.SIGUSR1)
+    assert run.exit_code() == -signal.SIGUSR1 and melody_in("kotekan-rescue/1.txt") == "3 4 5"
+
+
 signal.alarm(120)
-for check in [closing_the_terminal, closing_several_together]:
+for check in [closing_the_terminal, closing_several_together, a_rarer_signal]:
     os.chdir(tempfile.mkdtemp(dir=FOLDER))
     check()
