@@ -412,6 +412,27 @@ fn end_run(program: HostProcess, ending: Ending) {
   }
 }
 
+test "a signal that comes while a run is ending doesn't cut off its save or its copy" (
+  ending: Ending,
+  delay_ms: u8,
+) with scenarios {
+  set_time_limit(120s)
+  scenarios.run(main, autostart: false, () => {
+    (path, kept_in) =
+      each(("piece.txt", "piece.txt"), ("missing/piece.txt", "kotekan-rescue/1.txt"))
+    program = open_piece(path)
+    program.type_text("345")
+
+    // The disk is slow, so that the signal may come at any step of the writing.
+    set_disk_fault(:slow(50ms))
+    end_run(program, ending)
+    wait(Duration.from_ms(1 + Int(delay_ms)))
+    program.signal(each(:term, :int, :hup, :quit))
+    expect program.wait_for_exit(10s) is not none
+    expect score_in(kept_in) == Score { pulses: pulses_of("3 4 5") }
+  })
+}
+
 fn all_files() -> Map<Text, List<u8>> { main_host().edit_disk(disk => disk.files) }
 
 test "however a run ends, the work is in its file or in one new copy, and nothing else changes" (

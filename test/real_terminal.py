@@ -1,6 +1,6 @@
 #!/usr/bin/env python3
 """What a simulated terminal can't show: the built program on a real one, which may be closed."""
-import fcntl, os, pty, re, select, signal, struct, tempfile, termios, time
+import fcntl, os, pty, re, resource, select, signal, struct, tempfile, termios, time
 from pathlib import Path
 
 FOLDER = os.getcwd()
@@ -17,6 +17,9 @@ class Run:
     def __init__(self, path):
         self.child, self.terminal = pty.fork()
         if self.child == 0:
+            # Whatever started the tests may have been ignoring these.
+            for number in [signal.SIGHUP, signal.SIGINT, signal.SIGQUIT]:
+                signal.signal(number, signal.SIG_DFL)
             os.execve(os.environ["PROGRAM"], ["kotekan", path], {**os.environ, "TERM": "xterm"})
         fcntl.ioctl(self.terminal, termios.TIOCSWINSZ, struct.pack("HHHH", 24, 80, 0, 0))
         self.output = b""
@@ -24,7 +27,7 @@ class Run:
 
     def has_shown(self, text):
         while text not in self.output and select.select([self.terminal], [], [], 0)[0]:
-            self.output += os.read(self.terminal, 65536)
+            self.output += os.read(self.terminal, 65536)  # This fails if the program has ended.
         return text in self.output
 
     def press(self, keys, expected):
@@ -61,14 +64,22 @@ def closing_several_together():
     assert sorted(melody_in(copy) for copy in Path("kotekan-rescue").iterdir()) == list(runs)
 
 
-def a_rarer_signal():
-    run = Run("missing/s.txt")
-    run.press(b"345", b"Not saved")
-    os.kill(run.child, signal.SIGUSR1)
-    assert run.exit_code() == -signal.SIGUSR1 and melody_in("kotekan-rescue/1.txt") == "3 4 5"
+def every_signal():
+    names = "TERM INT HUP QUIT USR1 USR2 ALRM VTALRM PROF XCPU IO PWR".split()
+    numbers = [signal.Signals["SIG" + name] for name in names]
+    numbers += range(signal.SIGRTMIN, signal.SIGRTMAX + 1)
+    runs = [Run("missing/s.txt") for _ in numbers]
+    for run in runs:
+        run.press(b"345", b"")
+    for count, (run, number) in enumerate(zip(runs, numbers), 1):
+        run.press(b"", b"Not saved")
+        os.kill(run.child, number)
+        run.press(b"", b"a rescue copy in kotekan-rescue/%d.txt" % count)
+        assert run.exit_code() == -number and melody_in(f"kotekan-rescue/{count}.txt") == "3 4 5"
 
 
 signal.alarm(120)
-for check in [closing_the_terminal, closing_several_together, a_rarer_signal]:
+resource.setrlimit(resource.RLIMIT_CORE, (0, 0))
+for check in [closing_the_terminal, closing_several_together, every_signal]:
     os.chdir(tempfile.mkdtemp(dir=FOLDER))
     check()
