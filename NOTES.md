@@ -55,4 +55,7 @@
 - "Saved" means that the file holds the score on the screen, which is checked twice a second and at
   the end, even if nothing was typed. A file that has gone is written again at the next change, at
   `O` or at the end.
-- Ctrl-C, Ctrl-Z and signals save the work too. Undo doesn't reach back into an earlier run.
+- Ctrl-C, Ctrl-Z and signals save the work too. That's any signal that would end the program and that
+  it can catch, and the run then exits by it, within about five seconds. A further signal doesn't cut
+  off the last save or the rescue copy, and Ctrl-C is ignored during those.
+- Undo doesn't reach back into an earlier run.

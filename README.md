@@ -58,6 +58,8 @@ score, so open it, or move it to where you want it:
     tmp/kotekan kotekan-rescue/1.txt
 
 The work is printed too, and the closing message names the copy, or says that none could be made.
+There's no copy after a crash, a power cut or `kill -9`. Nor is there one if a signal comes while the
+disk, or a terminal that's still open, is stuck for five seconds or more.
 
 ## What's proved
 These hold for cycles of any length, on any keys and limits.

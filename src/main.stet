@@ -5,12 +5,14 @@
 import cli
 import io
 import screen_io { ScreenIo }
+import sockets
 import terminal
 import extra/term_ui as ui
 import ./app { App }
 import ./document { Document }
 import ./notation
 import ./rescue
+import ./signals
 import ./view
 
 // Divides a melody between two players, and keeps their parts in FILE.
@@ -58,15 +60,13 @@ fn autosave(edit state: State) {
 // Takes over the terminal, runs the view until it ends, and then puts the terminal back.
 fn run_on_screen(edit state: State) -> ui.Ending {
   options = ui.Options { uses_mouse: false }
-  (ending, received) = terminal.full_screen(time_to_stop, screen => with ScreenIo = screen.io() {
+  (ending, _) = terminal.full_screen(time_to_stop, screen => with ScreenIo = screen.io() {
     ui.run(edit state, options, (edit draft, edit provider) => with ui.View = edit provider {
       view.show(edit draft.app, draft.document.status(draft.app.score))
       autosave(edit draft)
     })
   })
 
-  // If a signal stopped the program, it exits by that signal once main has returned.
-  if received is some(signal) { Signals.exit_with_signal(signal) }
   ending
 }
 
@@ -118,12 +118,16 @@ fn main() -> u8 {
   }
 
   var state = State { app: App.new(score), document }
-  exit_code: u8 = match run_on_screen(edit state) {
-    :quit => 0
-    :interrupted => 130  // as a shell reports Ctrl-C
-  } catch e {
-    io.report(1, "kotekan: can't use the terminal: {e}")
-  }
+  signals.cancel_at_any(time_to_stop, () => {
+    exit_code: u8 = match run_on_screen(edit state) {
+      :quit => 0
+      :interrupted => 130  // as a shell reports Ctrl-C
+    } catch e {
+      io.report(1, "kotekan: can't use the terminal: {e}")
+    }
 
-  if save_or_rescue(edit state) { exit_code } else { 1 }
+    // Neither a signal that has come nor another Ctrl-C may cut this off.
+    is_saved = as_cleanup(() => sockets.ignore_signals([:int], () => save_or_rescue(edit state)))
+    if is_saved { exit_code } else { 1 }
+  })
 }
