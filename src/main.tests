@@ -465,3 +465,38 @@ test "however a run ends, the work is in its file or in one new copy, and nothin
     expect all_files() == expected
   })
 }
+
+test "a saved file that's cut short is refused and left alone, or opens the same" with scenarios {
+  set_time_limit(120s)
+  scenarios.run(main, autostart: false, () => {
+    first = open_piece()
+    first.type_text("3453453434534534\x1b[H\x1b[A\x1b[Cb\x1b[F\x1b[D\x1b[Aq")
+    score = Score { pulses: pulses_of("3p 4b 5 3 4 5 3 4 3 4 5 3 4 5 3 4p") }
+    expect first.wait_for_exit(2s) == 0 and score_in("piece.txt") == score
+
+    whole = read_file("piece.txt") else ""
+    whole_screen = screen_on_opening()
+    for size in 1..whole.size {
+      write_file("piece.txt", whole[..size])
+      if screen_on_opening() is some(shown) {
+        expect score_in("piece.txt") == score and shown == whole_screen
+      }
+
+      expect read_file("piece.txt") == whole[..size]
+    }
+  })
+}
+
+// Returns none if the file is refused.
+fn screen_on_opening() -> Text? {
+  program = start_command("piece.txt", has_terminal: true)
+  if program.wait_for_exit(100ms) is some(exit_code) {
+    expect exit_code == 1
+    return none
+  }
+
+  shown = screen(program)
+  program.type_text("q")
+  expect program.wait_for_exit(2s) == 0
+  shown
+}

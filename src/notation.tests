@@ -46,6 +46,12 @@ test "a file is read, however its lines are laid out" {
   expect read(sample.replace("\n", " ")) == sample_score()
 }
 
+test "a file that's written by hand may end with its pins, and needs no last newline" {
+  by_hand = "strokes: 2\nleap: 3\nmelody: 3 4 5 3\npolos: 3 . 5 .\nsangsih: . 4 . 3\npinned: 1 2"
+  expect read(by_hand)
+    == Score { pulses: pulses_of("3p 4s 5") + [:note(Note { key: 3, lane: :sangsih })] }
+}
+
 test "any score comes back as it was" (score: Score) { expect read(write(score)) == score }
 
 test "so does one that's full of repeats" (figures: List<(List<Pulse>, u8)>) {
