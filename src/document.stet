@@ -72,7 +72,7 @@ pub fn Document.check_file(edit self) {
 pub fn Document.save(edit self, score: Score, overwrites: Bool = false) {
   // What goes to the file holds this score, and it counts as saved only if that worked.
   claim before file_changes.Snapshot.replace_if_unchanged(_, path, bytes) {
-    path == old @path and notation.holds(bytes, score)
+    path == old @path and notation.holds(bytes, score) and notation.is_safe_to_cut(bytes, score)
   }
 
   claim (@last_save == :saved) == (file_changes.Snapshot.replace_if_unchanged returned _)

@@ -17,6 +17,15 @@ pub spec fn holds(text: [u8], score: Score) -> Bool {
     and (section(words, :pinned) is some(pinned) and are_pins(pinned, score.pulses))
 }
 
+// **No cut makes it another piece.** Whatever is lost from its end, it holds this score or none.
+pub spec fn is_safe_to_cut(text: [u8], score: Score) -> Bool {
+  every size in 0..=text.size {
+    every other: Score {
+      if holds(text[..size], other) { other == score }
+    }
+  }
+}
+
 spec fn heading_named(word: [u8]) -> Heading? {
   if word == "strokes:" { return :strokes }
   if word == "leap:" { return :leap }

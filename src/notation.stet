@@ -42,6 +42,7 @@ pub Problem is Shown {
 
 pub fn write(score: Score) -> Text {
   claim holds(result, score)
+  claim is_safe_to_cut(result, score)
 
   var file = Page.new()
   file.add_comment(legend)

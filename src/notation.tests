@@ -54,13 +54,33 @@ test "a file that's written by hand may end with its pins, and needs no last new
 
 test "any score comes back as it was" (score: Score) { expect read(write(score)) == score }
 
-test "so does one that's full of repeats" (figures: List<(List<Pulse>, u8)>) {
+fn with_repeats(figures: [(List<Pulse>, u8)], max_times: u8) -> Score {
   var score = Score {}
   for (figure, times) in figures.first_items(4) {
-    for _ in 0..times % 5 { score.pulses.extend(figure.first_items(20)) }
+    for _ in 0..times % (max_times + 1) { score.pulses.extend(figure.first_items(20)) }
   }
 
+  score
+}
+
+test "so does one that's full of repeats" (figures: List<(List<Pulse>, u8)>) {
+  score = with_repeats(figures, 4)
   expect read(write(score)) == score
+}
+
+test "a file that's cut at any byte is refused, or is the same score" (
+  figures: List<(List<Pulse>, u8)>,
+  allowed: Limits,
+) {
+  set_time_limit(120s)
+
+  // A count of two digits can be cut in the middle, as can key 10.
+  score = Score { ..with_repeats(figures.first_items(2), 12), limits: allowed }
+  text = write(score)
+  for size in 0..text.size {
+    opened = read(text[..size]) catch _ { continue }
+    expect opened == score
+  }
 }
 
 fn problem_after(before: Str, after: Str) -> Text {
