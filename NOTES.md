@@ -1,9 +1,7 @@
 # Notes
 
 ## Open questions about the spec
-- **Should the file end with a mark?** Here it doesn't, so that it's easy to write by hand. A copy
-  that's cut short inside its list of pins then opens with no warning, and with pins lost or wrong:
-  16 becomes 1. A mark would catch that, but today's files don't have one.
+None.
 
 ## Rules that must always hold
 1. Together the two parts play my melody, pulse for pulse: no note is lost, added or changed.
@@ -16,6 +14,7 @@
 6. What I saved comes back as I left it, and a file that isn't mine to replace is left alone.
 7. When a run ends, my work is in its file or in a rescue copy, unless neither can be written.
 8. A rescue copy never replaces anything.
+9. A score that the program saved never opens as a different piece because its end was cut off.
 
 ## Other rules
 - No note is ever without a player: a new one waits, unpinned, in the polos lane. Placing a note by
@@ -43,6 +42,8 @@
 - Parts that break the limits are still saved, with a comment that says so.
 - A file may be edited by hand, but it's refused unless its parts make its melody. The next change
   rewrites it, without any comments that were added. A missing or blank file starts a new score.
+- Files have no end mark. The program writes the pins before the parts, so that a cut always shows,
+  but it reads the headings in any order.
 - If something else changes the file, saving stops until `O` overwrites it. Any other failed save is
   shown and tried again. Work that's still unsaved at the end gets a rescue copy and is printed,
   even if the score is empty or unchanged, and the exit code is 1, unless a signal ended the run. A

@@ -49,6 +49,11 @@ sangsih:
   [. 4 5 . . 5 . 4]x2
 ```
 
+If a saved file is cut short, it's refused, or else opens as the very same score. One that's cut to
+nothing starts a new score. **A file that was written by hand, or saved by an earlier version, can't
+be checked in this way.** If it ends with its pins, a cut can lose or change them with no warning, as
+when 16 becomes 1. Make any change to the score, and it's saved in the safe order.
+
 ### If your work can't be saved
 The title says "Not saved", and why. If the run ends like that, even because you closed the
 terminal, **look in the folder `kotekan-rescue`**, inside the folder where you started the program.
@@ -93,6 +98,7 @@ These hold for cycles of any length, on any keys and limits.
   written parts make the written melody.
 - A score that's written and read again is unchanged, with its lanes, pins and limits. A text is
   read as a score exactly when it holds one, as src/grammar.stet defines that.
+- What a save or a rescue copy writes is never read as a different score, at whichever byte it's cut.
 - Only a save or a rescue copy writes a file, and what it writes is the score on the screen. Unless
   you press `O`, a save doesn't replace contents that it sees and that this run hasn't itself read at
   the start or tried to write.
@@ -118,6 +124,7 @@ No rule rests on a check at run time.
 - If the file is replaced or removed, the screen stops saying "Saved" within a second.
 - After `q`, Ctrl-C, a signal or closing the terminal, the work is in its file, or else in a rescue
   copy under the first free name. Runs that end together each get their own.
+- A file that's refused is left alone, with exit code 1.
 - How the file is laid out in lines, its comments, and the reason that's given for refusing one.
 - The keys, the screen, the rehearsal, and long runs of undo and redo.
 - Cycles of 2,048 pulses are completed and saved by the built program.

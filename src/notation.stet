@@ -1,6 +1,6 @@
 // The saved file. It's plain text that can be handed to the players, and it's also all that the
 // program needs to carry on, so there's no second file to fall out of step with it.
-part grammar, proofs/notation
+part grammar, proofs/cuts, proofs/notation
 
 import ./cells { Cell }
 import ./limits
@@ -55,9 +55,14 @@ pub fn write(score: Score) -> Text {
   }
 
   add_section(edit file, :melody, [write_melody(score.pulses)])
+  add_section(edit file, :pinned, [write_pins(score.pulses)])
+
+  // The file has to end with a part. One that's cut short no longer makes the melody, whereas any
+  // start of a list of pins is another list of pins.
   add_section(edit file, :polos, write_part(score.pulses, :polos))
   add_section(edit file, :sangsih, write_part(score.pulses, :sangsih))
-  add_section(edit file, :pinned, [write_pins(score.pulses)])
+  prove holds(file.text, score)
+  proof ends_safely(file.text, score)
   file.text
 }
 
@@ -68,6 +73,9 @@ pub proof fn comes_back(score: Score) {
 
 fn add_number(edit file: Page, heading: Heading, number: Size) {
   claim gains_section((old file).words(), file.words(), heading, [signed_decimal(number)])
+  claim if has_colons_only_in_headings((old file).words()) {
+    has_colons_only_in_headings(file.words())
+  }
 
   proof section_is_added(file.words(), heading.label(), heading, [signed_decimal(number)])
   file.add_line([heading.label(), "{number}"])
@@ -76,6 +84,10 @@ fn add_number(edit file: Page, heading: Heading, number: Size) {
 fn add_section(edit file: Page, heading: Heading, paragraphs: [List<Text>]) {
   proved require are_plain(paragraphs.flat_map(each => each))
   claim gains_section((old file).words(), file.words(), heading, paragraphs.flat_map(each => each))
+  claim last_heading(file.words()) == heading
+  claim if has_colons_only_in_headings((old file).words()) {
+    has_colons_only_in_headings(file.words())
+  }
 
   proof section_is_added(file.words(), heading.label(), heading, paragraphs.flat_map(each => each))
   file.add_blank_line()

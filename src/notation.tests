@@ -7,6 +7,9 @@ const sample = """
   melody:
     3 4 5 3 4 5 10 -
 
+  pinned:
+    1 2 3 5 6 7
+
   polos:
     [3 4 .]x2
     . .
@@ -14,9 +17,6 @@ const sample = """
   sangsih:
     [. 4 5]x2
     10 -
-
-  pinned:
-    1 2 3 5 6 7
 
   """
 
@@ -44,6 +44,11 @@ test "a file is read, however its lines are laid out" {
   expect read("\u{feff}{sample}") == sample_score()
   expect read(sample.replace("\n", " # a remark\r\n")) == sample_score()
   expect read(sample.replace("\n", " ")) == sample_score()
+}
+
+test "a file that was saved with its pins last still opens" {
+  pins = "pinned:\n  1 2 3 5 6 7\n"
+  expect read("{sample_legend}\n\n{sample.replace("{pins}\n", "")}\n{pins}") == sample_score()
 }
 
 test "a file that's written by hand may end with its pins, and needs no last newline" {

@@ -13,6 +13,13 @@ pub spec fn without_mark(text: [u8]) -> [u8] {
   if text.starts_with("\u{feff}") { text[3..] } else { text }
 }
 
+// `short` is the first few of the words, and its last may have lost its end.
+pub spec fn is_cut_from(short: [List<u8>], words: [List<u8>]) -> Bool {
+  last = short.last() else return true
+  at = short.size - 1
+  at < words.size and short[..at] == words[..at] and last.size > 0 and words[at].starts_with(last)
+}
+
 pub fn read_words(text: Str) -> List<Str> {
   claim result == words_of(without_mark(text))
 

@@ -14,7 +14,10 @@ pub fn save_copy(score: Score) -> Path {
   claim never uses files except [files.read, io.make_folders, io.save_new]
 
   // The copy holds this score, and is at the path that's returned.
-  claim before io.save_new(_, bytes, _) { notation.holds(bytes, score) and notation.is_safe_to_cut(bytes, score) }
+  claim before io.save_new(_, bytes, _) {
+    notation.holds(bytes, score) and notation.is_safe_to_cut(bytes, score)
+  }
+
   claim if succeeds {
     any io.save_new(path, _, _) returned _ { path == result }
   }

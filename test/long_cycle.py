@@ -24,7 +24,7 @@ def complete_on_terminal(path):
 
 
 def written_out(text, heading):
-    section = re.search(heading + r":([^:]*?)\w+:", text).group(1)
+    section = re.search(heading + r":([^:]*?)(\w+:|\Z)", text).group(1)
     return re.sub(r"\[([^]]*)\]x(\d+)", lambda m: (m[1] + " ") * int(m[2]), section).split()
 
 

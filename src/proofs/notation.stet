@@ -11,7 +11,8 @@ proof fn starts_sectioned(words: [List<u8>], size: Int) {
 proof fn readings_grow(words: [List<u8>], size: Int) {
   require 0 <= size <= words.size
   claim if reading_of(words) is some(whole) {
-    reading_of(words[..size]) is some(start) and start.signs.size <= whole.signs.size
+    reading_of(words[..size]) is some(start)
+      and start.signs.size + words.size - size <= whole.signs.size
   }
 
   if size < words.size { readings_grow(words[..words.size - 1], size) }
@@ -95,6 +96,7 @@ proof fn section_is_added(before: [List<u8>], label: [u8], heading: Heading, bod
 
   spec after = before + [label] + body
   claim gains_section(before, after, heading, body) and last_heading(after) == heading
+  claim if has_colons_only_in_headings(before) { has_colons_only_in_headings(after) }
 
   if body.last() is some(last) {
     section_is_added(before, label, heading, body[..body.size - 1])
