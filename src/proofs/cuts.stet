@@ -38,10 +38,6 @@ proof fn cut_holds_no_other(text: [u8], size: Int, score: Score, other: Score) {
   page.cut_text_has_cut_words(text, size)
   only_last_section_is_cut(short, words, :sangsih)
   prove section(short, :melody) == section(words, :melody)
-  prove section(short, :pinned) == section(words, :pinned)
-  prove section(short, :polos) == section(words, :polos)
-  prove section(short, :strokes) == section(words, :strokes)
-  prove section(short, :leap) == section(words, :leap)
   cut_part_keeps_its_strokes(section(short, :sangsih) else [], section(words, :sangsih) else [])
   prove other.pulses.size == score.pulses.size
   prove every at in 0..score.pulses.size { other.pulses[at] == score.pulses[at] } by {
@@ -67,7 +63,6 @@ proof fn only_last_section_is_cut(short: [List<u8>], words: [List<u8>], heading:
   if short.size < words.size {
     only_last_section_is_cut(short, words[..at], heading)
   } else {
-    prove short[..at] == words[..at]
     cut_word_is_no_heading(short[at], words[at])
   }
 }
@@ -90,16 +85,11 @@ proof fn cut_part_keeps_its_strokes(short: [List<u8>], words: [List<u8>]) {
   if not short.is_empty() {
     spec last = short.size - 1
     readings_grow(words, short.size)
-    prove words[..short.size][..last] == short[..last]
     cut_mark(short[last], words[last])
     if reading_of(short[..last]) is some(before)
         and mark_named(short[last]) is some(cut)
         and mark_named(words[last]) is some(whole) {
-      prove reading_of(short) == reading_after(before, cut)
-      prove reading_of(words[..short.size]) == reading_after(before, whole)
       cut_mark_plays_no_more(before, cut, whole)
-      prove short.size == words.size
-      prove words[..short.size] == words
     }
   }
 }
@@ -125,16 +115,10 @@ proof fn cut_mark(short: [u8], word: [u8]) {
     and is_cut_mark(cut, whole)
 
   spec from = Int(word.starts_with("["))
-  prove short.starts_with("[") == word.starts_with("[")
   spec end = short[from..].find_or_end(']')
   if end < short.size - from {
-    prove word[from..].find_or_end(']') == end
-    prove word[from..].cut(']').0 == short[from..].cut(']').0
     spec digits = word[from + end + 2..]
-    prove short[from + end + 2..] == digits[..short.size - from - end - 2]
     fewer_digits_are_less(digits, short.size - from - end - 2)
-  } else {
-    prove word[from..].cut(']').0[0] == short[from..].cut(']').0[0]
   }
 }
 

@@ -29,6 +29,8 @@ proof fn joined_words_read_back(words: [List<u8>]) {
   }
 }
 
+// Cutting a text only loses words from its end, and perhaps part of the last that's left. That's so
+// of each line, with or without its comment.
 pub proof fn cut_text_has_cut_words(text: [u8], size: Int) {
   require 0 <= size <= text.size
   claim is_cut_from(words_of(text[..size]), words_of(text))
@@ -36,30 +38,12 @@ pub proof fn cut_text_has_cut_words(text: [u8], size: Int) {
 
   spec end = text.find_or_end('\n')
   first_line(text)
-  first_line(text[..size])
   if size <= end {
-    prove text[..size].find_or_end('\n') == size
-    prove text[..end][..size] == text[..size]
     cut_line_has_cut_words(text[..end], size)
-    stays_cut(
-      [],
-      words_on(text[..size]),
-      words_on(text[..end]),
-      words_of(text[min(end + 1, text.size)..]),
-    )
   } else {
     spec rest = text[end + 1..]
-    prove text[..size].find_or_end('\n') == end
-    prove text[..size][end + 1..] == rest[..size - end - 1]
-    prove text[..size][..end] == text[..end]
     cut_text_has_cut_words(rest, size - end - 1)
-    stays_cut(words_on(text[..end]), words_of(rest[..size - end - 1]), words_of(rest), [])
   }
-}
-
-proof fn stays_cut(before: [List<u8>], short: [List<u8>], words: [List<u8>], after: [List<u8>]) {
-  require is_cut_from(short, words), every word in before { word.size > 0 }
-  claim is_cut_from(before + short, before + words + after)
 }
 
 proof fn first_line(text: [u8]) {
@@ -67,22 +51,16 @@ proof fn first_line(text: [u8]) {
   claim words_of(text) == words_on(text[..end]) + words_of(text[min(end + 1, text.size)..])
   claim every word in words_on(text[..end]) { word.size > 0 }
 
-  words_are_not_empty(text[..end].cut('#').0)
   if 0 < end < text.size and text[end - 1] == '\r' {
     return_is_ignored(text[..end - 1])
     prove text[..end] == text[..end - 1] + "\r"
   }
 }
 
-proof fn words_are_not_empty(line: [u8]) {
-  claim every word in line.word_list() { word.size > 0 }
-}
-
 proof fn return_is_ignored(line: [u8]) {
   claim words_on(line + "\r") == words_on(line)
 
   return_is_space(line)
-  prove (line + "\r").cut('#').0 == if line.has('#') { line.cut('#').0 } else { line + "\r" }
 }
 
 proof fn return_is_space(line: [u8]) {
@@ -92,9 +70,6 @@ proof fn return_is_space(line: [u8]) {
   spec start = line.word_start(0)
   if start < line.size {
     spec end = line.word_end(start + 1)
-    prove (line + "\r").word_start(0) == start
-    prove (line + "\r").word_end(start + 1) == end
-    prove (line + "\r")[end..] == line[end..] + "\r"
     return_is_space(line[end..])
   }
 }
@@ -104,7 +79,6 @@ proof fn cut_line_has_cut_words(line: [u8], size: Int) {
   claim is_cut_from(words_on(line[..size]), words_on(line))
 
   spec code = line.cut('#').0
-  prove line[..size].cut('#').0 == code[..min(size, code.size)]
   cut_run_has_cut_words(code, min(size, code.size))
 }
 
@@ -114,22 +88,8 @@ proof fn cut_run_has_cut_words(line: [u8], size: Int) {
   decreases line.size
 
   spec start = line.word_start(0)
-  prove line[..size].word_start(0) == min(start, size)
   if start < size {
     spec end = line.word_end(start + 1)
-    prove line[..size].word_end(start + 1) == min(end, size)
-    if end < size {
-      cut_run_has_cut_words(line[end..], size - end)
-      prove line[..size][end..] == line[end..][..size - end]
-      prove line[..size].word_list() == [line[start..end]] + line[end..][..size - end].word_list()
-      stays_cut(
-        [line[start..end]],
-        line[end..][..size - end].word_list(),
-        line[end..].word_list(),
-        [],
-      )
-    } else {
-      prove line[..size].word_list() == [line[start..size]]
-    }
+    if end < size { cut_run_has_cut_words(line[end..], size - end) }
   }
 }
