@@ -7,11 +7,14 @@ import server/scenarios {
 import ./samples { pulses_of }
 import ./score { Score }
 
-fn screen(program: HostProcess) -> Text {
+// The terminal, with the screen and the modes that the program has given it so far.
+fn terminal_of(program: HostProcess) -> tui.Pane {
   var pane = tui.Pane.new(80, 24, 0)
   _ = pane.push(program.terminal_output().bytes)
-  pane.frame(0).text()
+  pane
 }
+
+fn screen(program: HostProcess) -> Text { terminal_of(program).frame(0).text() }
 
 // Types the keys, and waits for the screen to show the text.
 fn press(program: HostProcess, keys: Str, expected: Str) {
@@ -499,4 +502,40 @@ fn screen_on_opening() -> Text? {
   program.type_text("q")
   expect program.wait_for_exit(2s) == 0
   shown
+}
+
+const half_pinned =
+  "strokes: 2\nleap: 3\nmelody: 3 4 5 3\npolos: 3 . 5 .\nsangsih: . 4 . 3\npinned: 1 2"
+
+// Leaves the cursor on a note that isn't pinned.
+fn open_at_third_pulse() -> HostProcess {
+  write_file("piece.txt", half_pinned)
+  program = open_piece()
+  press(program, "\x1b[H\x1b[C\x1b[C", "Pulse 3 of 4")
+  program
+}
+
+// Sends what xterm would, which is arrow keys for the wheel unless the program asked for the mouse.
+fn use_mouse(
+  program: HostProcess,
+  act: tui.MouseAction,
+  column: Int,
+  row: Int,
+  mods: tui.Mods = :plain,
+) {
+  event = tui.MouseEvent { act, column, row, mods }
+  program.type_bytes(terminal_of(program).encode_event(:mouse(event), 0, 0))
+}
+
+test "the wheel and a click leave the file as it was" with scenarios {
+  scenarios.run(main, autostart: false, () => {
+    program = open_at_third_pulse()
+    row = screen(program).lines().find_where(line => line.contains("Sangsih")) else panic("no lane")
+    for _ in 0..3 { use_mouse(program, :scroll_up, 20, row) }
+    for _ in 0..3 { use_mouse(program, :scroll_down, 20, row) }
+    use_mouse(program, :press(:left), 20, row)
+    use_mouse(program, :release(:left), 20, row)
+    program.type_text("q")
+    expect program.wait_for_exit(2s) == 0 and read_file("piece.txt") == half_pinned
+  })
 }
