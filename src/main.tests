@@ -539,3 +539,21 @@ test "the wheel and a click leave the file as it was" with scenarios {
     expect program.wait_for_exit(2s) == 0 and read_file("piece.txt") == half_pinned
   })
 }
+
+test "nothing that the mouse does, anywhere, changes the screen or the file" (
+  actions: List<(tui.MouseAction, u8, u8, tui.Mods)>,
+) with scenarios {
+  set_time_limit(120s)
+  scenarios.run(main, autostart: false, () => {
+    program = open_at_third_pulse()
+    before = screen(program)
+    for (act, column, row, mods) in actions.first_items(12) {
+      use_mouse(program, act, column % 80, row % 24, mods)
+      wait(100ms)
+      expect screen(program) == before
+    }
+
+    program.type_text("q")
+    expect program.wait_for_exit(2s) == 0 and read_file("piece.txt") == half_pinned
+  })
+}
