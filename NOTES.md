@@ -30,6 +30,7 @@ None.
   parts write it as a rest.
 - Typing replaces the pulse at the cursor. A note whose key is corrected keeps its lane and its pin.
   Pasted text is ignored.
+- The wheel and clicks change nothing. The terminal is left as it was found, at the end and on Ctrl-Z.
 - Completion may move any unpinned note, even if the division already fits. It prefers the fewest
   notes for both players, then the least effort, then polos on the odd-numbered pulses and sangsih
   on the others. Effort is the keys that the mallets travel in a cycle, and two more for each stroke

@@ -41,6 +41,8 @@ both, and `c` to complete the rest:
 | Space | Rehearse: go round the cycle slowly, and watch both players' keys |
 | `u`, `r`, `q` | Undo, redo, quit |
 
+The mouse does nothing here. To select text, most terminals need you to hold Shift.
+
 Every change is saved in the file within a second, and the next run carries on from it. It's plain
 text, with the limits, the melody, the pins, and each part in number notation:
 
@@ -126,5 +128,6 @@ No rule rests on a check at run time.
   copy under the first free name. Runs that end together each get their own.
 - A file that's refused is left alone, with exit code 1.
 - How the file is laid out in lines, its comments, and the reason that's given for refusing one.
+- The mouse changes nothing, and is given back to the terminal at the end and on Ctrl-Z.
 - The keys, the screen, the rehearsal, and long runs of undo and redo.
 - Cycles of 2,048 pulses are completed and saved by the built program.

@@ -59,7 +59,8 @@ fn autosave(edit state: State) {
 
 // Takes over the terminal, runs the view until it ends, and then puts the terminal back.
 fn run_on_screen(edit state: State) -> ui.Ending {
-  options = ui.Options { uses_mouse: false }
+  // The view ignores the mouse. But unless it's asked for, a terminal sends the wheel as ↑ and ↓.
+  options = ui.Options { uses_mouse: true }
   (ending, _) = terminal.full_screen(time_to_stop, screen => with ScreenIo = screen.io() {
     ui.run(edit state, options, (edit draft, edit provider) => with ui.View = edit provider {
       view.show(edit draft.app, draft.document.status(draft.app.score))

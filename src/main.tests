@@ -557,3 +557,41 @@ test "nothing that the mouse does, anywhere, changes the screen or the file" (
     expect program.wait_for_exit(2s) == 0 and read_file("piece.txt") == half_pinned
   })
 }
+
+test "an old terminal's mouse reports aren't taken for the keys that they contain" with scenarios {
+  scenarios.run(main, autostart: false, () => {
+    program = open_at_third_pulse()
+
+    // After ESC [ M, the button, the column and the row are a byte each.
+    for place in u8(33)..=255 {
+      for button in " #`a".bytes { program.type_bytes([0x1b, '[', 'M', button, place, place]) }
+    }
+
+    program.type_text("q")
+    expect program.wait_for_exit(2s) == 0 and read_file("piece.txt") == half_pinned
+  })
+}
+
+fn reports_mouse(program: HostProcess) -> Bool {
+  click = tui.MouseEvent { act: :press(:left), column: 0, row: 0, mods: :plain }
+  not terminal_of(program).encode_event(:mouse(click), 0, 0).is_empty()
+}
+
+test "the mouse is given back however the run ends" with scenarios {
+  scenarios.run(main, autostart: false, () => {
+    program = open_piece()
+    expect reports_mouse(program)
+    end_run(program, each(Ending.all))
+    expect program.wait_for_exit(2s) is not none and not reports_mouse(program)
+  })
+}
+
+test "the mouse is given back at Ctrl-Z, and taken again afterwards" with scenarios {
+  scenarios.run(main, autostart: false, () => {
+    program = open_piece()
+    program.type_text("\x1a")
+    expect becomes_true(1s, () => has_left_screen(program)) and not reports_mouse(program)
+    program.signal(:cont)
+    expect becomes_true(1s, () => reports_mouse(program))
+  })
+}
