@@ -82,7 +82,9 @@ fn save_or_rescue(edit state: State) -> Bool {
 
   // **Work that isn't in its file** goes to a rescue copy, and no other work does.
   claim result == rescue.save_copy never called
-  claim before rescue.save_copy(score) { score == old state.app.score }
+  claim before rescue.save_copy(text) {
+    notation.holds(text, old state.app.score) and notation.is_safe_to_cut(text, old state.app.score)
+  }
 
   // Printing can block or end the program if the terminal has gone, so it comes last.
   claim before Console.print(_) { rescue.save_copy called }
@@ -96,11 +98,12 @@ fn save_or_rescue(edit state: State) -> Bool {
     :failed(error) => error.unquoted()
   }
 
-  outcome = "there's a rescue copy in {rescue.save_copy(score).display()}" catch error {
+  text = notation.write(score)
+  outcome = "there's a rescue copy in {rescue.save_copy(text).display()}" catch error {
     "no rescue copy could be made: {error.unquoted()}"
   }
 
-  Console.print(notation.write(score))
+  Console.print(text)
   io.print_error("kotekan: can't save the parts, so they're printed above: {reason}")
   io.print_error("kotekan: {outcome}")
   false

@@ -1,29 +1,23 @@
 // Keeps a copy of work that can't be saved in its own file.
 import io
-import ./notation
-import ./score { Score }
 
 const folder: Path = "kotekan-rescue"
 
 // How long to wait for another run that's writing under the same name. It may have been suspended.
 const wait_for_name = 1s
 
-// Saves the score as the first of 1.txt, 2.txt and so on that isn't taken, and returns its path.
-pub fn save_copy(score: Score) -> Path {
+// Saves the text as the first of 1.txt, 2.txt and so on that isn't taken, and returns its path.
+pub fn save_copy(text: Str) -> Path {
   // **Nothing is replaced,** since the only way that it writes a file is under a name that's free.
   claim never uses files except [files.read, io.make_folders, io.save_new]
 
-  // The copy holds this score, and is at the path that's returned.
-  claim before io.save_new(_, bytes, _) {
-    notation.holds(bytes, score) and notation.is_safe_to_cut(bytes, score)
-  }
-
+  // The copy is this text, and is at the path that's returned.
+  claim before io.save_new(_, bytes, _) { bytes == text }
   claim if succeeds {
     any io.save_new(path, _, _) returned _ { path == result }
   }
 
   io.make_folders(folder)
-  text = notation.write(score)
   var number = 0
   loop {
     number += 1
