@@ -1,7 +1,8 @@
 # Notes
 
 ## Open questions about the spec
-None.
+- **May `kotekan-rescue` be a link to another folder?** Here it may, and the copy goes where it
+  leads. Refusing would keep every write inside the working folder, but could lose the work.
 
 ## Rules that must always hold
 1. Together the two parts play my melody, pulse for pulse: no note is lost, added or changed.
@@ -19,8 +20,8 @@ None.
 ## Other rules
 - No note is ever without a player: a new one waits, unpinned, in the polos lane. Placing a note by
   hand pins it, and a partly divided passage is one in which only some notes are pinned.
-- The numbers are the ten keys of a gangsa, 1 to 10 from the lowest, and not degrees of a scale. So a
-  leap is the distance that the mallet travels.
+- The numbers are the ten keys of a gangsa, 1 to 10 from the lowest, and not degrees of a scale. So
+  a leap is the distance that the mallet travels.
 - A leap is measured between one player's successive strokes, however many pulses lie between them.
 - Both players have the same limits. They start at 2 strokes in a row and leaps of 3 keys.
 - Strokes are in a row when they're on adjacent pulses, so a hold or a rest ends the run. A player
@@ -30,7 +31,8 @@ None.
   parts write it as a rest.
 - Typing replaces the pulse at the cursor. A note whose key is corrected keeps its lane and its pin.
   Pasted text is ignored.
-- The wheel and clicks change nothing. The terminal is left as it was found, at the end and on Ctrl-Z.
+- The wheel and clicks change nothing. The terminal is left as it was found, at the end and on
+  Ctrl-Z.
 - Completion may move any unpinned note, even if the division already fits. It prefers the fewest
   notes for both players, then the least effort, then polos on the odd-numbered pulses and sangsih
   on the others. Effort is the keys that the mallets travel in a cycle, and two more for each stroke
@@ -49,15 +51,16 @@ None.
   shown and tried again. Work that's still unsaved at the end gets a rescue copy and is printed,
   even if the score is empty or unchanged, and the exit code is 1, unless a signal ended the run. A
   score that came through a pipe can't be saved.
-- The rescue copy is the only second file. There are no backups, and `O` is final. The program writes
-  nowhere but the score's file and `kotekan-rescue`, which may be a link to a folder. A run whose
-  work is saved makes neither a copy nor the folder.
-- A name in `kotekan-rescue` is taken by anything at all, even an empty file, a folder, a broken link
-  or a copy that another run is still writing.
+- The rescue copy is the only second file. There are no backups, and `O` is final. The program
+  writes nowhere but the score's file and `kotekan-rescue`. A run whose work is saved makes neither
+  a copy nor the folder.
+- A name in `kotekan-rescue` is taken by anything at all, even an empty file, a folder, a broken
+  link or a copy that another run is still writing.
 - "Saved" means that the file holds the score on the screen, which is checked twice a second and at
   the end, even if nothing was typed. A file that has gone is written again at the next change, at
   `O` or at the end.
-- Ctrl-C, Ctrl-Z and signals save the work too. That's any signal that would end the program and that
-  it can catch, and the run then exits by it, within about five seconds. A further signal doesn't cut
-  off the last save or the rescue copy, and Ctrl-C is ignored during those.
+- Ctrl-C, Ctrl-Z and signals save the work too. That's any signal that would end the program and
+  that it can catch, and the run then exits by it, with five seconds to finish. A further signal
+  doesn't cut off the last save, the rescue copy or the printing, and Ctrl-C is ignored during
+  those.
 - Undo doesn't reach back into an earlier run.

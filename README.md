@@ -53,8 +53,8 @@ sangsih:
 
 If a saved file is cut short, it's refused, or else opens as the very same score. One that's cut to
 nothing starts a new score. **A file that was written by hand, or saved by an earlier version, can't
-be checked in this way.** If it ends with its pins, a cut can lose or change them with no warning, as
-when 16 becomes 1. Make any change to the score, and it's saved in the safe order.
+be checked in this way.** If it ends with its pins, a cut can lose or change them with no warning,
+as when 16 becomes 1. Make any change to the score, and it's saved in the safe order.
 
 ### If your work can't be saved
 The title says "Not saved", and why. If the run ends like that, even because you closed the
@@ -65,8 +65,9 @@ score, so open it, or move it to where you want it:
     tmp/kotekan kotekan-rescue/1.txt
 
 The work is printed too, and the closing message names the copy, or says that none could be made.
-There's no copy after a crash, a power cut or `kill -9`. Nor is there one if a signal comes while the
-disk, or a terminal that's still open, is stuck for five seconds or more.
+There's no copy after a crash, a power cut or `kill -9`. After any other signal the program has five
+seconds, so it may make none if the disk is stuck, if a terminal that's still open has stopped
+taking output, or if the score has tens of thousands of pulses.
 
 ## What's proved
 These hold for cycles of any length, on any keys and limits.
@@ -89,8 +90,8 @@ These hold for cycles of any length, on any keys and limits.
   pulse that it names is the first that no division gets through.
 
 **The other commands**
-- Placing or pinning a note changes no other pulse, and never the melody. Changing a limit changes no
-  pulse, and moving the cursor changes nothing in the score.
+- Placing or pinning a note changes no other pulse, and never the melody. Changing a limit changes
+  no pulse, and moving the cursor changes nothing in the score.
 - Entering, inserting or deleting a pulse keeps all the others, with their lanes and pins.
 - Each change to the score is kept for undo, which brings back the latest that's kept. Redo right
   after that brings back what was undone.
@@ -100,15 +101,17 @@ These hold for cycles of any length, on any keys and limits.
   written parts make the written melody.
 - A score that's written and read again is unchanged, with its lanes, pins and limits. A text is
   read as a score exactly when it holds one, as src/grammar.stet defines that.
-- What a save or a rescue copy writes is never read as a different score, at whichever byte it's cut.
+- What a save or a rescue copy writes is never read as a different score, at whichever byte it's
+  cut.
 - Only a save or a rescue copy writes a file, and what it writes is the score on the screen. Unless
-  you press `O`, a save doesn't replace contents that it sees and that this run hasn't itself read at
-  the start or tried to write.
+  you press `O`, a save doesn't replace contents that it sees and that this run hasn't itself read
+  at the start or tried to write.
 - When the editor ends, a rescue copy is tried exactly if the work isn't found or saved in its file,
-  and before anything is printed. It's only ever written by a call that refuses a name that's taken.
+  and before the work is printed. It's only ever written by a call that refuses a name that's taken.
 
 ### Where the proofs stop
-- They say what's true when a function returns. They don't rule out a crash, or say how long it takes.
+- They say what's true when a function returns. They don't rule out a crash, or say how long it
+  takes.
 - They start from a command, and end at the parts, flags, cells and text that the program works out.
   Which key gives which command, what's drawn, and that the editor opens on the score that was read,
   are only tested.
