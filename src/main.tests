@@ -4,7 +4,7 @@ import server/scenarios {
   HostProcess, becomes_true, main_host, read_file, read_file_bytes, remove_file, run_command,
   set_disk_fault, start_command, wait, write_file,
 }
-import ./samples { pulses_of }
+import ./samples { pulses_of, text_of }
 import ./score { Score }
 
 // The terminal, with the screen and the modes that the program has given it so far.
@@ -400,9 +400,23 @@ test "closing the terminal just after quitting doesn't stop the rescue copy" wit
 
 type Ending = quit | interrupt | close_terminal | end_input | term | int | hup | quit_signal
 
-fn end_run(program: HostProcess, ending: Ending) {
-  // A signal would overtake the keys that haven't been read yet.
-  if ending is not :quit and ending is not :interrupt { wait(10ms) }
+// Returns as soon as it's there, so that the last keys are seldom saved yet.
+fn wait_for_melody(program: HostProcess, score: Score) {
+  row = "Melody {text_of(score.pulses.map(pulse => pulse.sign()))}"
+  for _ in 0..500 {
+    if screen(program).lines().any(line => line.words().list().join(" ").starts_with(row.trim())) {
+      return
+    }
+
+    wait(2ms)
+  }
+
+  panic("the melody wasn't shown")
+}
+
+fn end_run(program: HostProcess, ending: Ending, score: Score) {
+  // A signal would overtake keys that haven't been read yet, and those were never on the screen.
+  if ending is not :quit and ending is not :interrupt { wait_for_melody(program, score) }
   match ending {
     :quit => program.type_text("q")
     :interrupt => program.type_text("\x03")
@@ -428,11 +442,12 @@ test "a signal that comes while a run is ending doesn't cut off its save or its 
 
     // The disk is slow, so that the signal may come at any step of the writing.
     set_disk_fault(:slow(50ms))
-    end_run(program, ending)
+    score = Score { pulses: pulses_of("3 4 5") }
+    end_run(program, ending, score)
     wait(Duration.from_ms(1 + Int(delay_ms)))
     program.signal(each(:term, :int, :hup, :quit))
     expect program.wait_for_exit(10s) is not none
-    expect score_in(kept_in) == Score { pulses: pulses_of("3 4 5") }
+    expect score_in(kept_in) == score
   })
 }
 
@@ -454,7 +469,7 @@ test "however a run ends, the work is in its file or in one new copy, and nothin
     var expected = all_files()
     program = open_piece()
     score = take_steps(program, steps)
-    end_run(program, ending)
+    end_run(program, ending, score)
     expect program.wait_for_exit(2s) is not none
 
     if read_file_bytes("piece.txt") is some(bytes) { expected["piece.txt"] = bytes }
@@ -581,7 +596,7 @@ test "the mouse is given back however the run ends" with scenarios {
   scenarios.run(main, autostart: false, () => {
     program = open_piece()
     expect reports_mouse(program)
-    end_run(program, each(Ending.all))
+    end_run(program, each(Ending.all), Score {})
     expect program.wait_for_exit(2s) is not none and not reports_mouse(program)
   })
 }
