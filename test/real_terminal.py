@@ -75,7 +75,8 @@ def every_signal():
         run.press(b"", b"Not saved")
         os.kill(run.child, number)
         run.press(b"", b"a rescue copy in kotekan-rescue/%d.txt" % count)
-        assert run.exit_code() == -number and melody_in(f"kotekan-rescue/{count}.txt") == "3 4 5"
+        found = (run.exit_code(), melody_in(f"kotekan-rescue/{count}.txt"))
+        assert found == (-number, "3 4 5"), f"signal {number} gave {found}"
 
 
 signal.alarm(120)
