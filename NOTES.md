@@ -62,5 +62,5 @@
 - Ctrl-C, Ctrl-Z and signals save the work too. That's any signal that would end the program and
   that it can catch, and the run then exits by it, with five seconds to finish. A further signal
   doesn't cut off the last save, the rescue copy or the printing, and Ctrl-C is ignored during
-  those.
+  those. After SIGXCPU the run exits with code 152, which is what a shell shows for that signal.
 - Undo doesn't reach back into an earlier run.

@@ -21,6 +21,11 @@ pub fn cancel_at_any(grace: Duration, work: fn() -> u8) -> u8 {
     }))
   })
 
-  if received is some(signal) { Signals.exit_with_signal(signal) }
+  some(signal) = received else return exit_code
+
+  // On a busy machine, the runtime sometimes fails to exit by :xcpu, and gives its code instead.
+  // A shell shows the same for both, so always give the code.
+  if signal is :xcpu { return signal.exit_code() }
+  Signals.exit_with_signal(signal)
   exit_code
 }

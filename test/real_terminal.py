@@ -76,7 +76,8 @@ def every_signal():
         os.kill(run.child, number)
         run.press(b"", b"a rescue copy in kotekan-rescue/%d.txt" % count)
         found = (run.exit_code(), melody_in(f"kotekan-rescue/{count}.txt"))
-        assert found == (-number, "3 4 5"), f"signal {number} gave {found}"
+        exit_code = 152 if number == signal.SIGXCPU else -number
+        assert found == (exit_code, "3 4 5"), f"signal {number} gave {found}"
 
 
 signal.alarm(120)
