@@ -1,8 +1,7 @@
 # Notes
 
 ## Open questions about the spec
-- **May `kotekan-rescue` be a link to another folder?** Here it may, and the copy goes where it
-  leads. Refusing would keep every write inside the working folder, but could lose the work.
+None.
 
 ## Rules that must always hold
 1. Together the two parts play my melody, pulse for pulse: no note is lost, added or changed.
@@ -16,6 +15,9 @@
 7. When a run ends, my work is in its file or in a rescue copy, unless neither can be written.
 8. A rescue copy never replaces anything.
 9. A score that the program saved never opens as a different piece because its end was cut off.
+10. Matching never changes my melody, and never moves or frees a pinned note.
+11. Each return ends up divided exactly as my passage is, or wholly untouched.
+12. Apart from matching, working on a passage leaves every other note's key, lane and pin alone.
 
 ## Other rules
 - No note is ever without a player: a new one waits, unpinned, in the polos lane. Placing a note by
@@ -54,6 +56,7 @@
 - The rescue copy is the only second file. There are no backups, and `O` is final. The program
   writes nowhere but the score's file and `kotekan-rescue`. A run whose work is saved makes neither
   a copy nor the folder.
+- `kotekan-rescue` may be a link to another folder, and the copy goes where it leads.
 - A name in `kotekan-rescue` is taken by anything at all, even an empty file, a folder, a broken
   link or a copy that another run is still writing.
 - "Saved" means that the file holds the score on the screen, which is checked twice a second and at
@@ -64,3 +67,29 @@
   doesn't cut off the last save, the rescue copy or the printing, and Ctrl-C is ignored during
   those. After SIGXCPU the run exits with code 152, which is what a shell shows for that signal.
 - Undo doesn't reach back into an earlier run.
+
+### Passages
+- A passage runs from the mark to the cursor, either way, with both ends. The place past the end
+  counts as the last pulse, and an empty cycle can't be marked. Any move, even `n`, stretches it.
+- Placing, pinning, `h`, `l`, `y` and `P` keep the mark, even if they're refused. Deleting and
+  matching drop it. Every other command, and `O`, drops it and then works as usual, so undo never
+  brings it back. Ctrl-Z and keys that mean nothing leave it.
+- With nothing marked, `y`, `h`, `l` and `m` only ask for a passage, and Esc does nothing at all.
+- A terminal sends Alt and a key just as it sends Esc and then that key. While there's a mark, both
+  are taken as the two keys. Otherwise both are ignored.
+- `p` pins all of a passage's notes, or frees them if all were pinned.
+- `h` and `l` keep lanes and pins. If a note would leave keys 1 to 10, nothing changes, the cursor
+  stays, and the screen names the first such pulse.
+- After a passage is deleted, the cursor is where its first pulse was, whichever way it was marked.
+- The copy has lanes and pins, and lasts until the next `y` or quitting, whatever is undone.
+- `P` inserts the copy after the passage, or before the cursor if nothing is marked. The new pulses
+  become the passage, with the cursor on the last. It's refused if there's no copy, or if the cycle
+  would exceed 4,096 pulses. That limit is on `P` alone, and not on typing or on files.
+- A return is a stretch as long as the passage, with holds and rests in the same places, and every
+  note the same number of keys higher or lower, or unmoved. A passage without notes has none.
+- Matching searches from the pulse after the passage, round the cycle, to the pulse before it. It
+  takes the first return, and searches on from just after it, even if it skipped that one.
+- Each note in a return takes its counterpart's lane, and is pinned if either was. The passage gains
+  no pins. A return is skipped whole if a pinned note would move, and one that's already alike
+  counts as matched. The cursor goes to the first pin that the search finds in the way, or stays.
+- Each change to a passage, and a whole matching, is one step of undo.
