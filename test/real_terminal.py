@@ -64,6 +64,15 @@ def closing_several_together():
     assert sorted(melody_in(copy) for copy in Path("kotekan-rescue").iterdir()) == list(runs)
 
 
+def a_linked_rescue_folder():
+    elsewhere = tempfile.mkdtemp(dir=FOLDER)
+    os.symlink(elsewhere, "kotekan-rescue")
+    run = Run("missing/s.txt")
+    run.press(b"345", b"Not saved")
+    run.press(b"q", b"a rescue copy in kotekan-rescue/1.txt")
+    assert run.exit_code() == 1 and melody_in(f"{elsewhere}/1.txt") == "3 4 5"
+
+
 def every_signal():
     names = "TERM INT HUP QUIT USR1 USR2 ALRM VTALRM PROF XCPU IO PWR".split()
     numbers = [signal.Signals["SIG" + name] for name in names]
@@ -82,6 +91,6 @@ def every_signal():
 
 signal.alarm(120)
 resource.setrlimit(resource.RLIMIT_CORE, (0, 0))
-for check in [closing_the_terminal, closing_several_together, every_signal]:
+for check in [closing_the_terminal, closing_several_together, a_linked_rescue_folder, every_signal]:
     os.chdir(tempfile.mkdtemp(dir=FOLDER))
     check()
