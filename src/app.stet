@@ -4,6 +4,7 @@ import ./completion
 import ./division { is_fitting_division, rank }
 import ./limits
 import ./parts { Part }
+import ./passage { Passage }
 import ./score { Lane, LeapLimit, Note, Player, Pulse, Score, Sign, StrokeLimit, differs_only_at }
 import ./search { NoFit }
 
@@ -24,6 +25,8 @@ pub type Command =
   | undo
   | redo
   | toggle_rehearsal
+  | toggle_mark
+  | drop_mark
 
 // The answer to the last command, which is shown until the next.
 pub type Notice = completed(moved_notes: Size) | no_fit(NoFit)
@@ -39,6 +42,8 @@ pub type App {
   pub readonly parts: List<Part>,
   // A pulse, or the empty place after the last one, where the melody grows.
   pub readonly cursor: Size = 0,
+  // The pulse at which the passage was begun. Its other end is the cursor.
+  mark: Size? = none,
   pub readonly notice: Notice? = none,
   // In a rehearsal, the cursor goes round the cycle by itself, until the next command.
   pub readonly is_rehearsing: Bool = false,
@@ -46,8 +51,9 @@ pub type App {
   future: List<Version> = [],
 }
   claim @cursor <= @score.pulses.size
+  claim if @mark is some(at) { at < @score.pulses.size }
   // The parts on the screen are never stale. The exceptions are the private steps of `apply`.
-  claim every method except [perform, restore, complete] {
+  claim every method except [perform, perform_on, restore, complete] {
     if (old self).has_fresh_parts() { @has_fresh_parts() }
   }
 
@@ -65,12 +71,18 @@ fn parts_of(score: Score) -> List<Part> {
   Player.all.map(player => Part.of(score.pulses, player))
 }
 
+// The marked pulses. The place past the end counts as the last pulse.
+pub fn App.passage(self) -> Passage? {
+  Passage.between(try @mark, min(@cursor, @score.pulses.size - 1))
+}
+
 // What a command may do to the score. The claims on `apply` hold each command to its kind.
 type Kind = looks | divides | writes | recalls
 
 spec fn kind_of(command: Command) -> Kind {
   match command {
     :step(_) | :go_to_start | :go_to_end | :go_to_next_flag | :toggle_rehearsal => :looks
+    :toggle_mark | :drop_mark => :looks
     :place(_) | :toggle_pin | :complete => :divides
     :change_stroke_limit(_) | :change_leap_limit(_) => :divides
     :enter(_) | :insert_rest | :delete | :delete_previous => :writes
@@ -165,7 +177,7 @@ pub fn App.apply(edit self, command: Command) {
   before = @version()
   @notice = none
   if command is not :toggle_rehearsal { @is_rehearsing = false }
-  @perform(command)
+  if @passage() is some(passage) { @perform_on(passage, command) } else { @perform(command) }
   if @score == before.score.value { return }
 
   @parts = parts_of(@score)
@@ -188,6 +200,18 @@ fn App.version(self) -> Version { Version { score: Frozen.of(@score), cursor: @c
 fn App.restore(edit self, version: Version) {
   @score = version.score.value
   @cursor = version.cursor
+}
+
+// What each command does while a passage is marked.
+fn App.perform_on(edit self, _passage: Passage, command: Command) {
+  match command {
+    :step(_) | :go_to_start | :go_to_end | :go_to_next_flag => @perform(command)
+    :toggle_mark => @mark = none
+    else => {
+      @mark = none
+      @perform(command)
+    }
+  }
 }
 
 fn App.perform(edit self, command: Command) {
@@ -225,6 +249,8 @@ fn App.perform(edit self, command: Command) {
       @is_rehearsing = not @is_rehearsing and end > 0
       if @cursor == end { @cursor = 0 }
     }
+    :toggle_mark => if end > 0 { @mark = min(@cursor, end - 1) }
+    :drop_mark => {}
   }
 }
 

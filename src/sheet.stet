@@ -17,6 +17,7 @@ const system_height = 8
 
 const muted = Style { dim: true }
 const fault = Style { color: :red, bold: true, underline: true }
+pub const marked = Style { color: :magenta, reverse: true }
 
 // A power of two, so that cycles of the usual lengths fill their systems.
 pub fn pulses_per_system(columns: Size) -> Size {
@@ -63,9 +64,20 @@ fn draw_system(edit frame: Frame, app: App, system: System) {
 fn draw_melody(edit frame: Frame, app: App, system: System) {
   row = system.top + melody_row
   frame.put(1, row, "Melody", Style { bold: true })
+  passage = app.passage()
   for at in system.first..system.end {
     text = app.score.pulses[at].sign().text()
-    style = Style { bold: true, reverse: at == app.cursor }
+    is_marked = passage is some(pulses) and pulses.has(at)
+
+    // The underline shows the cursor's end of a passage, even on a screen with no colors.
+    style = if at == app.cursor {
+      Style { bold: true, reverse: true, underline: is_marked }
+    } else if is_marked {
+      marked
+    } else {
+      Style { bold: true }
+    }
+
     frame.put(system.column(at), row, "{text.pad_start(3)} ", style)
   }
 

@@ -5,6 +5,7 @@ import ./app { App, Command }
 import ./document { SaveStatus }
 import ./instruments
 import ./limits
+import ./passage { Passage }
 import ./score { Score }
 import ./sheet
 
@@ -31,10 +32,15 @@ const dividing_keys = [
   ("↓", "sangsih"),
   ("b", "both"),
   ("p", "pin"),
+  ("v", "mark"),
   ("c", "complete"),
   ("Space", "rehearse"),
   ("q", "quit"),
 ]
+
+// While a passage is marked, these two take the place of those above.
+const stretching_keys = [("← →", "stretch")]
+const passage_keys = [("Esc", "unmark")]
 
 // This runs again after every key or timer, so the state changes only inside a handler.
 pub fn show(edit app: App, saving: SaveStatus) {
@@ -47,17 +53,21 @@ pub fn show(edit app: App, saving: SaveStatus) {
 
     // If both players break a limit, the second needs a line too, and takes one from the help.
     faults = faults_at_cursor(app)
+    passage = app.passage()
     status_line(app, faults.first())
     if app.notice is none and faults is [_, second] {
       ui.label(" {second}", style: warning)
-    } else {
+    } else if passage is none {
       help_line(writing_keys)
+    } else {
+      help_line(stretching_keys)
     }
 
-    help_line(dividing_keys)
+    if passage is some(marked) { passage_line(marked) } else { help_line(dividing_keys) }
 
     ui.on_event(event => {
       :key(key, :plain) = event else return false
+      if key is :escape and passage is none { return false }
       app.apply(command_for(key, sheet.pulses_per_system(columns)) else return false)
       true
     })
@@ -140,6 +150,13 @@ fn faults_at_cursor(app: App) -> List<Text> {
   lines
 }
 
+fn passage_line(passage: Passage) {
+  ui.row(() => {
+    ui.label(" Marked {passage.first + 1} to {passage.end} ", style: sheet.marked)
+    help_line(passage_keys)
+  })
+}
+
 fn help_line(keys: [(Str, Str)]) {
   runs = keys.flat_map(((key, meaning)) => [
     tui.Run { text: " {key} ", style: Style { bold: true } },
@@ -174,6 +191,8 @@ fn command_for(key: tui.Key, system_width: Size) -> Command? {
     :char('u') => :undo
     :char('r') => :redo
     :char(' ') => :toggle_rehearsal
+    :char('v') => :toggle_mark
+    :escape => :drop_mark
     :backspace => :delete_previous
     :char(other) => :enter(:stroke(try other.to_digit(10)))
     else => none

@@ -8,8 +8,10 @@ const right = "\x1b[C"
 const up = "\x1b[A"
 const down = "\x1b[B"
 const home = "\x1b[H"
+const end = "\x1b[F"
 const page_up = "\x1b[5~"
 const backspace = "\x7f"
+const escape = "\x1b"
 
 fn render(edit session: ui.Session, edit app: App) -> tui.Frame {
   session.render((edit provider) => with ui.View = edit provider { show(edit app, :saved) })
@@ -195,4 +197,50 @@ test "at 80 by 24, no fault or count is cut off, on any score" (seed: u64) {
 
 test "a screen of any size can be drawn" (columns: u8, rows: u8) {
   _ = frame_after("12-.0".repeat(9), (Int(columns), Int(rows)))
+}
+
+// The first and last pulse that the screen gives for the passage, as in "2 to 4".
+fn marked_after(keys: Str) -> Text? {
+  (_, rest) = frame_after(keys).text().cut_text("Marked ")
+  (try rest).words().list()[..3].join(" ")
+}
+
+// What's highlighted in each row of the screen, with single spaces between its words.
+fn highlighted_after(keys: Str) -> List<Text> {
+  ui.highlighted_text(frame_after(keys)).lines().map(line => line.words().list().join(" "))
+}
+
+test "the passage runs from the mark to the cursor, either way, and is highlighted" {
+  keys = each("56789{home}{right}v{right}{right}", "56789{left}{left}v{left}{left}")
+  expect highlighted_after(keys) == ["6 7 8", "Marked 2 to 4"]
+}
+
+test "a passage is highlighted on each system that it reaches" {
+  expect highlighted_after("{"1".repeat(14)}2345{left}{left}v{left}{left}")
+    == ["2 3", "4", "Marked 15 to 17"]
+}
+
+test "the place past the end counts as the last pulse, and an empty cycle can't be marked" {
+  expect marked_after("567v") == "3 to 3" and marked_after("567{home}v{end}") == "1 to 3"
+  expect marked_after("v") is none and marked_after("v5") is none
+}
+
+test "n and the page keys stretch the passage too" {
+  expect marked_after("8.888.{home}vn") == "1 to 5"
+  expect marked_after("{"1.".repeat(10)}v{page_up}") == "5 to 20"
+}
+
+test "v again or Esc drops the mark, and a key that means nothing doesn't" {
+  expect highlighted_after("567v{home}{each("v", escape)}") == ["5"]
+  expect marked_after("567v{home}z") == "1 to 3"
+}
+
+test "with nothing marked, Esc doesn't even clear the answer to the last command" {
+  expect frame_after("5454c{escape}").text().contains("Complete.")
+}
+
+test "the other keys drop the mark, and then work as they do without it" {
+  key = each("5", "0", "-", ".", "i", "[", "]", "<", ">", "c", "u", "r", " ")
+  expect frame_after("54543u{home}v{right}{key}").text()
+    == frame_after("54543u{home}{right}{key}").text()
 }
