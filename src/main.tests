@@ -610,3 +610,22 @@ test "the mouse is given back at Ctrl-Z, and taken again afterwards" with scenar
     expect becomes_true(1s, () => reports_mouse(program))
   })
 }
+
+test "q quits while a passage is marked, or right after Esc" with scenarios {
+  scenarios.run(main, autostart: false, () => {
+    program = open_piece()
+    program.type_text("12v{each("", "\x1b")}q")
+    expect program.wait_for_exit(2s) == 0 and piece_has("1 2")
+  })
+}
+
+test "O drops the mark, and still overwrites the file" with scenarios {
+  scenarios.run(main, autostart: false, () => {
+    program = open_piece()
+    write_file("piece.txt", "shopping list")
+    press(program, "12v", "O overwrites it")
+    expect screen(program).contains("Marked 2 to 2")
+    press(program, "O", "Saved")
+    expect piece_has("1 2") and not screen(program).contains("Marked")
+  })
+}

@@ -65,16 +65,30 @@ pub fn show(edit app: App, saving: SaveStatus) {
 
     if passage is some(marked) { passage_line(marked) } else { help_line(dividing_keys) }
 
-    ui.on_event(event => {
-      :key(key, :plain) = event else return false
-      if key is :escape and passage is none { return false }
-      app.apply(command_for(key, sheet.pulses_per_system(columns)) else return false)
-      true
-    })
+    ui.on_event(event => handle(edit app, event, sheet.pulses_per_system(columns)))
   })
 
   if app.is_rehearsing and ui.every("rehearsal", rehearsal_pulse) { app.rehearse_next_pulse() }
-  if ui.is_pressed(:char('q')) { ui.quit() }
+}
+
+// Returns false if the event means nothing here.
+fn handle(edit app: App, event: tui.Event, system_width: Size) -> Bool {
+  is_marked = app.passage() is not none
+  :key(key, mods) = event else return false
+  match mods {
+    :plain => {}
+    // Esc and a quick second key arrive as Alt and that key.
+    :alt if is_marked => app.apply(:drop_mark)
+    else => return false
+  }
+
+  match key {
+    :char('q') => ui.quit()
+    :escape if not is_marked => return false
+    else => app.apply(command_for(key, system_width) else return false)
+  }
+
+  true
 }
 
 fn title_line(app: App, saving: SaveStatus) {

@@ -244,3 +244,10 @@ test "the other keys drop the mark, and then work as they do without it" {
   expect frame_after("54543u{home}v{right}{key}").text()
     == frame_after("54543u{home}{right}{key}").text()
 }
+
+test "a key that comes right after Esc isn't lost, but with nothing marked Alt does nothing" {
+  expect rows_after("567v{home}{escape}x", "Melody") == ["6 7 ↺"]
+  expect highlighted_after("567v{left}{escape}{home}") == ["5"]
+  expect marked_after("567v{home}{escape}{each("z", escape)}") is none
+  expect rows_after("567{home}{escape}x{escape}b{escape}1", "Polos") == ["!5 !6 !7"]
+}
