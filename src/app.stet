@@ -98,7 +98,9 @@ spec fn has_same_melody(before: Score, after: Score) -> Bool {
 pub fn App.apply(edit self, command: Command) {
   spec was = old @score
   spec cursor = old @cursor
-  spec is_at_cursor = command is :place(_) | :toggle_pin
+  spec marked = (old self).passage()
+  spec is_by_hand = command is :place(_) | :toggle_pin
+  spec is_at_cursor = is_by_hand and marked is none
   claim if kind_of(command) is :looks { @score == was }
   claim if kind_of(command) is :writes { @score.limits == was.limits }
   claim if command is :change_stroke_limit(_) | :change_leap_limit(_) {
@@ -106,7 +108,9 @@ pub fn App.apply(edit self, command: Command) {
   }
 
   claim if is_at_cursor or command is :enter(_) { differs_only_at(was, @score, cursor) }
-  claim if command is :place(lane) and was.pulses.get(cursor) is some(:note(note)) {
+  claim if is_at_cursor
+      and command is :place(lane)
+      and was.pulses.get(cursor) is some(:note(note)) {
     @score.pulses[cursor] == :note(Note { key: note.key, lane, is_pinned: true })
   }
 
@@ -115,12 +119,16 @@ pub fn App.apply(edit self, command: Command) {
     @score.pulses == was.pulses[..cursor] + [Pulse.rest] + was.pulses[cursor..]
   }
 
-  claim if command is :delete {
+  claim if command is :delete and marked is none {
     @score.pulses == was.pulses[..cursor] + was.pulses[min(cursor + 1, was.pulses.size)..]
   }
 
-  claim if command is :delete_previous {
+  claim if command is :delete_previous and marked is none {
     @score.pulses == was.pulses[..max(cursor - 1, 0)] + was.pulses[cursor..]
+  }
+
+  claim if command is :delete | :delete_previous and marked is some(passage) {
+    @score.pulses == was.pulses[..passage.first] + was.pulses[passage.end..]
   }
 
   // Going to the next flag skips none, even where the cycle starts again.
@@ -131,11 +139,12 @@ pub fn App.apply(edit self, command: Command) {
     }
   }
 
-  // **Dividing** never changes the melody. Nor does it move, free or add a pin, unless that's the
-  // note at the cursor and the composer placed or pinned it.
+  // **Dividing** never changes the melody. Nor does it move, free or add a pin, unless the composer
+  // placed or pinned that note, at the cursor or in the passage.
   claim if kind_of(command) is :divides {
     has_same_melody(was, @score) and every at in 0..was.pulses.size {
       (is_at_cursor and at == cursor)
+        or (is_by_hand and marked is some(passage) and passage.has(at))
         or @score.pulses[at] == was.pulses[at]
         or not (was.pulses[at].is_pinned() or @score.pulses[at].is_pinned())
     }
@@ -203,10 +212,17 @@ fn App.restore(edit self, version: Version) {
 }
 
 // What each command does while a passage is marked.
-fn App.perform_on(edit self, _passage: Passage, command: Command) {
+fn App.perform_on(edit self, passage: Passage, command: Command) {
   match command {
     :step(_) | :go_to_start | :go_to_end | :go_to_next_flag => @perform(command)
     :toggle_mark => @mark = none
+    :place(lane) => passage.place(edit @score, lane)
+    :toggle_pin => passage.toggle_pins(edit @score)
+    :delete | :delete_previous => {
+      @mark = none
+      @cursor = passage.first
+      @score.pulses.remove_range(passage.first, passage.end)
+    }
     else => {
       @mark = none
       @perform(command)

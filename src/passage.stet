@@ -1,4 +1,5 @@
 // A stretch of the cycle that the composer has marked, and the changes that she can make to it.
+import ./score { Lane, Note, Score }
 
 // The pulses from `first` up to `end`. A passage doesn't cross the end of the cycle.
 pub data Passage { first: Size, end: Size } where first < end
@@ -9,3 +10,20 @@ pub fn Passage.between(one: Size, other: Size) -> Passage {
 }
 
 pub fn Passage.has(self, at: Int) -> Bool { @first <= at < @end }
+
+// Gives all of its notes to a lane, and pins them there.
+pub fn Passage.place(self, edit score: Score, lane: Lane) {
+  require @end <= score.pulses.size
+
+  for at in @first..@end { score.place(at, lane) }
+}
+
+// Pins all of its notes, or frees them if all were pinned.
+pub fn Passage.toggle_pins(self, edit score: Score) {
+  require @end <= score.pulses.size
+
+  is_pinned = score.pulses[@first..@end].any(pulse => pulse is :note(note) and not note.is_pinned)
+  for at in @first..@end {
+    if score.pulses[at] is :note(note) { score.pulses[at] = :note(Note { ..note, is_pinned }) }
+  }
+}

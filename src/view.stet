@@ -39,7 +39,17 @@ const dividing_keys = [
 ]
 
 // While a passage is marked, these two take the place of those above.
-const stretching_keys = [("← →", "stretch")]
+const stretching_keys = [
+  ("← →", "stretch"),
+  ("↑", "polos"),
+  ("↓", "sangsih"),
+  ("b", "both"),
+  ("p", "pin"),
+  ("x", "delete"),
+  ("u", "undo"),
+  ("q", "quit"),
+]
+
 const passage_keys = [("Esc", "unmark")]
 
 // This runs again after every key or timer, so the state changes only inside a handler.

@@ -1,6 +1,7 @@
 // A Session runs the view with no terminal.
 import random
 import ./cells
+import ./samples { pulses_of }
 import ./score { Lane, Limits, Note, Pulse, Score }
 
 const left = "\x1b[D"
@@ -11,6 +12,7 @@ const home = "\x1b[H"
 const end = "\x1b[F"
 const page_up = "\x1b[5~"
 const backspace = "\x7f"
+const delete = "\x1b[3~"
 const escape = "\x1b"
 
 fn render(edit session: ui.Session, edit app: App) -> tui.Frame {
@@ -250,4 +252,43 @@ test "a key that comes right after Esc isn't lost, but with nothing marked Alt d
   expect highlighted_after("567v{left}{escape}{home}") == ["5"]
   expect marked_after("567v{home}{escape}{each("z", escape)}") is none
   expect rows_after("567{home}{escape}x{escape}b{escape}1", "Polos") == ["!5 !6 !7"]
+}
+
+fn app_after(keys: Str) -> App {
+  var app = App.new(Score {}), session = ui.Session.new((80, 24))
+  session.send_keys(keys)
+  _ = render(edit session, edit app)
+  app
+}
+
+fn pulses_after(keys: Str) -> List<Pulse> { app_after(keys).score.pulses }
+
+// The keys that move the cursor to a pulse, and that mark some. They count from 1.
+fn go_to(pulse: Size) -> Text { "{home}{right.repeat(pulse - 1)}" }
+fn mark(first: Size, last: Size) -> Text { "{go_to(first)}v{right.repeat(last - first)}" }
+
+test "a passage's notes are placed and pinned together, in one step, and stay marked" {
+  (key, letter) = each((up, "p"), (down, "s"), ("b", "b"))
+  keys = "12-.34{mark(2, 5)}{key}"
+  expect pulses_after(keys) == pulses_of("1 2{letter} - . 3{letter} 4")
+  expect marked_after(keys) == "2 to 5" and pulses_after("{keys}u") == pulses_of("1 2 - . 3 4")
+}
+
+test "p pins all of a passage's notes where they are, or frees them if all were pinned" {
+  keys = "12-34{home}p{go_to(4)}{up}{mark(2, 4)}p"
+  expect pulses_after(keys) == pulses_of("1p 2p - 3p 4") and marked_after(keys) == "2 to 4"
+  expect pulses_after("{keys}p") == pulses_of("1p 2 - 3 4")
+  expect pulses_after("12v{home}{down}ppp{escape}") == pulses_after("12v{home}{down}p")
+  expect pulses_after("12v{home}{down}pp") == pulses_of("1s 2s")
+}
+
+test "deleting a passage drops the mark, and leaves the cursor where its first pulse was" {
+  marking = each(mark(2, 4), "{go_to(4)}v{left}{left}")
+  app = app_after("12345{left}b{marking}{each("x", delete, backspace)}")
+  expect app.score.pulses == pulses_of("1 5b") and app.cursor == 1 and app.passage() is none
+}
+
+test "the whole cycle can be deleted, and brought back" {
+  expect pulses_after("123v{home}x").is_empty()
+  expect pulses_after("123v{home}xu") == pulses_of("1 2 3")
 }
