@@ -4,7 +4,7 @@ import ./completion
 import ./division { is_fitting_division, rank }
 import ./limits
 import ./parts { Part }
-import ./passage { Passage }
+import ./passage { Direction, NoKey, Passage }
 import ./score { Lane, LeapLimit, Note, Player, Pulse, Score, Sign, StrokeLimit, differs_only_at }
 import ./search { NoFit }
 
@@ -27,9 +27,10 @@ pub type Command =
   | toggle_rehearsal
   | toggle_mark
   | drop_mark
+  | transpose(Direction)
 
 // The answer to the last command, which is shown until the next.
-pub type Notice = completed(moved_notes: Size) | no_fit(NoFit)
+pub type Notice = completed(moved_notes: Size) | no_fit(NoFit) | needs_passage | no_key(NoKey)
 
 // The score is shared, since the whole App is copied for every key.
 type Version { score: Frozen<Score>, cursor: Size }
@@ -85,7 +86,7 @@ spec fn kind_of(command: Command) -> Kind {
     :toggle_mark | :drop_mark => :looks
     :place(_) | :toggle_pin | :complete => :divides
     :change_stroke_limit(_) | :change_leap_limit(_) => :divides
-    :enter(_) | :insert_rest | :delete | :delete_previous => :writes
+    :enter(_) | :insert_rest | :delete | :delete_previous | :transpose(_) => :writes
     :undo | :redo => :recalls
   }
 }
@@ -155,7 +156,7 @@ pub fn App.apply(edit self, command: Command) {
     @score.limits == was.limits and match @notice {
       some(:completed(_)) => limits.flagged_pulses(@score).is_empty()
       some(:no_fit(_)) => @score == was and @past == old @past and @future == old @future
-      none => false
+      else => false
     }
   }
 
@@ -223,6 +224,9 @@ fn App.perform_on(edit self, passage: Passage, command: Command) {
       @cursor = passage.first
       @score.pulses.remove_range(passage.first, passage.end)
     }
+    :transpose(direction) => {
+      passage.transpose(edit @score, direction) catch reason { @notice = :no_key(reason) }
+    }
     else => {
       @mark = none
       @perform(command)
@@ -267,6 +271,7 @@ fn App.perform(edit self, command: Command) {
     }
     :toggle_mark => if end > 0 { @mark = min(@cursor, end - 1) }
     :drop_mark => {}
+    :transpose(_) => @notice = :needs_passage
   }
 }
 

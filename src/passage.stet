@@ -1,5 +1,5 @@
 // A stretch of the cycle that the composer has marked, and the changes that she can make to it.
-import ./score { Lane, Note, Score }
+import ./score { Key, Lane, Note, Score }
 
 // The pulses from `first` up to `end`. A passage doesn't cross the end of the cycle.
 pub data Passage { first: Size, end: Size } where first < end
@@ -26,4 +26,26 @@ pub fn Passage.toggle_pins(self, edit score: Score) {
   for at in @first..@end {
     if score.pulses[at] is :note(note) { score.pulses[at] = :note(Note { ..note, is_pinned }) }
   }
+}
+
+pub table Direction | keys: Int {
+  higher            | 1
+  lower             | -1
+}
+
+// The note on this pulse is already on the last key in that direction.
+pub data NoKey { at: Size, direction: Direction }
+
+// Moves all of its notes by one key, or else fails at the first that can't move and moves none.
+pub fn Passage.transpose(self, edit score: Score, direction: Direction) {
+  require @end <= score.pulses.size
+
+  var pulses = copy score.pulses
+  for at in @first..@end {
+    :note(note) = pulses[at] else continue
+    key = Key.of(note.key + direction.keys) else fail NoKey { at, direction }
+    pulses[at] = :note(Note { ..note, key })
+  }
+
+  score.pulses = pulses
 }

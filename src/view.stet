@@ -50,7 +50,7 @@ const stretching_keys = [
   ("q", "quit"),
 ]
 
-const passage_keys = [("Esc", "unmark")]
+const passage_keys = [("h", "higher"), ("l", "lower"), ("Esc", "unmark")]
 
 // This runs again after every key or timer, so the state changes only inside a handler.
 pub fn show(edit app: App, saving: SaveStatus) {
@@ -147,6 +147,9 @@ fn status_line(app: App, fault: Str?) {
       ("No division fits pulses 1 to {at + 1}. Free a pin or loosen a limit.", warning)
     some(:no_fit(:cannot_repeat)) =>
       ("No division fits where the cycle starts again. Free a pin or loosen a limit.", warning)
+    some(:needs_passage) => ("Mark a passage first: press v, and move the cursor.", warning)
+    some(:no_key(note)) =>
+      ("The note on pulse {note.at + 1} can't go any {note.direction.name}.", warning)
   }
 
   ui.label(" {text}", style: style)
@@ -217,6 +220,8 @@ fn command_for(key: tui.Key, system_width: Size) -> Command? {
     :char(' ') => :toggle_rehearsal
     :char('v') => :toggle_mark
     :escape => :drop_mark
+    :char('h') => :transpose(:higher)
+    :char('l') => :transpose(:lower)
     :backspace => :delete_previous
     :char(other) => :enter(:stroke(try other.to_digit(10)))
     else => none

@@ -1,7 +1,7 @@
 // A Session runs the view with no terminal.
 import random
 import ./cells
-import ./samples { pulses_of }
+import ./samples { pulses_of, text_of }
 import ./score { Lane, Limits, Note, Pulse, Score }
 
 const left = "\x1b[D"
@@ -291,4 +291,45 @@ test "deleting a passage drops the mark, and leaves the cursor where its first p
 test "the whole cycle can be deleted, and brought back" {
   expect pulses_after("123v{home}x").is_empty()
   expect pulses_after("123v{home}xu") == pulses_of("1 2 3")
+}
+
+fn melody_after(keys: Str) -> Text { text_of(pulses_after(keys).map(pulse => pulse.sign())) }
+
+// The pinned pulses, counted from 1.
+fn pins_after(keys: Str) -> List<Int> {
+  var pins = List<Int>()
+  for at, pulse in pulses_after(keys) {
+    if pulse.is_pinned() { pins.push(at + 1) }
+  }
+
+  pins
+}
+
+fn says_after(keys: Str, text: Str) -> Bool { frame_after(keys).text().contains(text) }
+
+test "h and l move a passage's notes by one key, with their lanes and pins" {
+  keys = "12-340{go_to(2)}{down}{mark(2, 5)}"
+  expect pulses_after("{keys}h") == pulses_of("1 3s - 4 5 10")
+  expect pulses_after("{keys}l") == pulses_of("1 1s - 2 3 10")
+}
+
+test "if a note can't move, none does, and the screen names the first" {
+  keys = "1511{mark(2, 4)}l"
+  expect melody_after(keys) == "1 5 1 1" and says_after(keys, "pulse 3 can't go any lower")
+  expect marked_after(keys) == "2 to 4" and melody_after("{keys}u") == "1 5 1"
+}
+
+test "a passage is moved, pinned and freed, until typing drops its mark" {
+  expect says_after("89-0h", "Mark a passage") and melody_after("89-0h") == "8 9 - 10"
+
+  var keys = "89-0hv{home}h"
+  expect melody_after(keys) == "8 9 - 10" and says_after(keys, "pulse 4 can't go any higher")
+  keys += "l"
+  expect melody_after(keys) == "7 8 - 9"
+  keys += "p"
+  expect pins_after(keys) == [1, 2, 4]
+  keys += "p"
+  expect pins_after(keys).is_empty()
+  keys += "5"
+  expect melody_after(keys) == "5 8 - 9" and marked_after(keys) is none
 }
