@@ -8,6 +8,9 @@ import ./passage { Direction, NoKey, Passage }
 import ./score { Lane, LeapLimit, Note, Player, Pulse, Score, Sign, StrokeLimit, differs_only_at }
 import ./search { NoFit }
 
+// A paste can't make the cycle longer than this, though typing can.
+pub const max_pasted_cycle = 4096
+
 pub type Command =
   | step(Int)  // Moves the cursor by this many pulses.
   | go_to_start
@@ -28,9 +31,18 @@ pub type Command =
   | toggle_mark
   | drop_mark
   | transpose(Direction)
+  | copy_passage
+  | paste
 
 // The answer to the last command, which is shown until the next.
-pub type Notice = completed(moved_notes: Size) | no_fit(NoFit) | needs_passage | no_key(NoKey)
+pub type Notice =
+  | completed(moved_notes: Size)
+  | no_fit(NoFit)
+  | needs_passage
+  | no_key(NoKey)
+  | copied(pulses: Size)
+  | nothing_copied
+  | too_long_to_paste
 
 // The score is shared, since the whole App is copied for every key.
 type Version { score: Frozen<Score>, cursor: Size }
@@ -48,13 +60,15 @@ pub type App {
   pub readonly notice: Notice? = none,
   // In a rehearsal, the cursor goes round the cycle by itself, until the next command.
   pub readonly is_rehearsing: Bool = false,
+  // The last passage that was copied, which is empty until then. Undo leaves it alone.
+  clipboard: List<Pulse> = [],
   past: List<Version> = [],
   future: List<Version> = [],
 }
   claim @cursor <= @score.pulses.size
   claim if @mark is some(at) { at < @score.pulses.size }
   // The parts on the screen are never stale. The exceptions are the private steps of `apply`.
-  claim every method except [perform, perform_on, restore, complete] {
+  claim every method except [perform, perform_on, paste, restore, complete] {
     if (old self).has_fresh_parts() { @has_fresh_parts() }
   }
 
@@ -83,10 +97,10 @@ type Kind = looks | divides | writes | recalls
 spec fn kind_of(command: Command) -> Kind {
   match command {
     :step(_) | :go_to_start | :go_to_end | :go_to_next_flag | :toggle_rehearsal => :looks
-    :toggle_mark | :drop_mark => :looks
+    :toggle_mark | :drop_mark | :copy_passage => :looks
     :place(_) | :toggle_pin | :complete => :divides
     :change_stroke_limit(_) | :change_leap_limit(_) => :divides
-    :enter(_) | :insert_rest | :delete | :delete_previous | :transpose(_) => :writes
+    :enter(_) | :insert_rest | :delete | :delete_previous | :transpose(_) | :paste => :writes
     :undo | :redo => :recalls
   }
 }
@@ -227,6 +241,11 @@ fn App.perform_on(edit self, passage: Passage, command: Command) {
     :transpose(direction) => {
       passage.transpose(edit @score, direction) catch reason { @notice = :no_key(reason) }
     }
+    :copy_passage => {
+      @clipboard = copy @score.pulses[passage.first..passage.end]
+      @notice = :copied(@clipboard.size)
+    }
+    :paste => @paste(passage.end)
     else => {
       @mark = none
       @perform(command)
@@ -271,7 +290,23 @@ fn App.perform(edit self, command: Command) {
     }
     :toggle_mark => if end > 0 { @mark = min(@cursor, end - 1) }
     :drop_mark => {}
-    :transpose(_) => @notice = :needs_passage
+    :transpose(_) | :copy_passage => @notice = :needs_passage
+    :paste => @paste(@cursor)
+  }
+}
+
+// Inserts the copy before the pulse at `at`, and marks the new pulses.
+fn App.paste(edit self, at: Size) {
+  require at <= @score.pulses.size
+
+  if @clipboard.is_empty() {
+    @notice = :nothing_copied
+  } else if @score.pulses.size + @clipboard.size > max_pasted_cycle {
+    @notice = :too_long_to_paste
+  } else {
+    @score.pulses.replace_range(at, at, @clipboard)
+    @mark = at
+    @cursor = at + @clipboard.size - 1
   }
 }
 

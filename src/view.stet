@@ -1,7 +1,7 @@
 // What the screen shows, and what each key does.
 import extra/term_ui as ui
 import extra/tui { Style }
-import ./app { App, Command }
+import ./app { App, Command, max_pasted_cycle }
 import ./document { SaveStatus }
 import ./instruments
 import ./limits
@@ -20,8 +20,9 @@ const writing_keys = [
   ("1-9 0", "key"),
   ("-", "hold"),
   (".", "rest"),
-  ("← →", "move"),
+  ("←→", "move"),
   ("i", "insert"),
+  ("P", "paste"),
   ("x", "delete"),
   ("u", "undo"),
   ("r", "redo"),
@@ -40,7 +41,7 @@ const dividing_keys = [
 
 // While a passage is marked, these two take the place of those above.
 const stretching_keys = [
-  ("← →", "stretch"),
+  ("←→", "stretch"),
   ("↑", "polos"),
   ("↓", "sangsih"),
   ("b", "both"),
@@ -50,7 +51,13 @@ const stretching_keys = [
   ("q", "quit"),
 ]
 
-const passage_keys = [("h", "higher"), ("l", "lower"), ("Esc", "unmark")]
+const passage_keys = [
+  ("y", "copy"),
+  ("P", "paste"),
+  ("h", "higher"),
+  ("l", "lower"),
+  ("Esc", "unmark"),
+]
 
 // This runs again after every key or timer, so the state changes only inside a handler.
 pub fn show(edit app: App, saving: SaveStatus) {
@@ -150,6 +157,10 @@ fn status_line(app: App, fault: Str?) {
     some(:needs_passage) => ("Mark a passage first: press v, and move the cursor.", warning)
     some(:no_key(note)) =>
       ("The note on pulse {note.at + 1} can't go any {note.direction.name}.", warning)
+    some(:copied(pulses)) => ("Copied {pulses.with_noun("pulse", "pulses")}.", success)
+    some(:nothing_copied) => ("Nothing has been copied. Mark a passage, and press y.", warning)
+    some(:too_long_to_paste) =>
+      ("Not pasted: the cycle would exceed {max_pasted_cycle.with_commas()} pulses.", warning)
   }
 
   ui.label(" {text}", style: style)
@@ -220,6 +231,8 @@ fn command_for(key: tui.Key, system_width: Size) -> Command? {
     :char(' ') => :toggle_rehearsal
     :char('v') => :toggle_mark
     :escape => :drop_mark
+    :char('y') => :copy_passage
+    :char('P') => :paste
     :char('h') => :transpose(:higher)
     :char('l') => :transpose(:lower)
     :backspace => :delete_previous

@@ -2,7 +2,7 @@
 import random
 import ./cells
 import ./samples { pulses_of, text_of }
-import ./score { Lane, Limits, Note, Pulse, Score }
+import ./score { Lane, Limits, Note, Player, Pulse, Score }
 
 const left = "\x1b[D"
 const right = "\x1b[C"
@@ -332,4 +332,95 @@ test "a passage is moved, pinned and freed, until typing drops its mark" {
   expect pins_after(keys).is_empty()
   keys += "5"
   expect melody_after(keys) == "5 8 - 9" and marked_after(keys) is none
+}
+
+// A player's part, with its brackets written out.
+fn part_after(keys: Str, player: Player) -> Text {
+  text_of(app_after(keys).parts[Int(player)].cells.flat_map(cell => cell.signs.repeat(cell.times)))
+}
+
+// Divides the figure 34535435 at the start of the cycle.
+const divide_figure = [
+  home,
+  up,
+  right,
+  "b",
+  right,
+  down,
+  right,
+  up,
+  right,
+  down,
+  right,
+  "b",
+  right,
+  up,
+  right,
+  down,
+].join("")
+
+test "a divided figure is copied, repeated and moved to another pitch" {
+  keys = "34535435{divide_figure}{home}v{end}yPPhhP"
+  figure = "3p 4b 5s 3p 5s 4b 3p 5s"
+  expect pulses_after(keys) == pulses_of("{figure} {figure} 5p 6b 7s 5p 7s 6b 5p 7s {figure}")
+  expect part_after(keys, :polos)[32..47] == "5 6 . 5 . 6 5 ."
+  expect part_after(keys, :sangsih)[32..47] == ". 6 7 . 7 6 . 7"
+  expect says_after(keys, "Within the limits") and marked_after(keys) == "25 to 32"
+  expect app_after(keys).cursor == 31
+
+  expect pulses_after("{keys}uuu") == pulses_of("{figure} ".repeat(3))
+  expect marked_after("{keys}uuu") is none
+}
+
+test "a passage is cut, and pasted at the end" {
+  expect says_after("12345P", "Nothing has been copied") and melody_after("12345P") == "1 2 3 4 5"
+
+  var keys = "12345P{go_to(2)}{down}{mark(2, 3)}yx"
+  expect melody_after(keys) == "1 4 5" and says_after(keys, "Pulse 2 of 3")
+  keys += "{end}P{escape}x"
+  expect part_after(keys, :polos) == "1 4 5 ." and part_after(keys, :sangsih) == ". . . 2"
+  expect pins_after(keys) == [4]
+}
+
+test "P goes just after a passage that was marked backwards, and otherwise before the cursor" {
+  expect melody_after("123{go_to(2)}v{home}yP") == "1 2 1 2 3"
+  expect melody_after("123{go_to(2)}v{home}yvP") == "1 2 1 2 3"
+  expect melody_after("123{mark(3, 3)}yv{go_to(2)}P") == "1 3 2 3"
+}
+
+test "the copy lasts until the next y with a passage, whatever is undone" {
+  expect melody_after("12v{home}yuuP") == "1 2"
+  expect says_after("12vyvy", "Mark a passage") and melody_after("12vyvyP") == "1 2 2"
+  expect melody_after("12vyv{home}vyP") == "1 1 2"
+}
+
+test "P stops at 4,096 pulses, but typing doesn't" {
+  set_time_limit(120s)
+  var app = App.new(Score {}), session = ui.Session.new((80, 24))
+  session.send_keys("34{"{home}v{end}yP{escape}".repeat(11)}")
+  session.advance(1s)
+  _ = render(edit session, edit app)
+  full = app.score
+  expect full.pulses == pulses_of("3 4").repeat(2048) and app.passage() is none
+
+  // Even one more pulse is too many.
+  session.send_keys(each("P", "vyP"))
+  expect render(edit session, edit app).text().contains("the cycle would exceed 4,096 pulses")
+  expect app.score == full
+
+  session.send_keys("{end}5")
+  _ = render(edit session, edit app)
+  expect app.score.pulses.size == 4097
+}
+
+test "the keys for passages are shown at 80 by 24, and two systems still fit" {
+  melody = "12".repeat(16)
+  for help in ["v mark", "P paste", "r redo", "q quit"] { expect says_after(melody, help) }
+  for help in [
+    "↑ polos", "p pin", "x delete", "y copy", "P paste", "h higher", "l lower", "Esc unmark",
+  ] {
+    expect says_after("{melody}v", help)
+  }
+
+  expect rows_after("{melody}{each("", "v")}", "Melody").size == 2
 }
