@@ -3,6 +3,7 @@
 import ./completion
 import ./division { is_fitting_division, rank }
 import ./limits
+import ./matching { Outcome }
 import ./parts { Part }
 import ./passage { Direction, NoKey, Passage }
 import ./score { Lane, LeapLimit, Note, Player, Pulse, Score, Sign, StrokeLimit, differs_only_at }
@@ -33,6 +34,7 @@ pub type Command =
   | transpose(Direction)
   | copy_passage
   | paste
+  | match_returns
 
 // The answer to the last command, which is shown until the next.
 pub type Notice =
@@ -43,6 +45,7 @@ pub type Notice =
   | copied(pulses: Size)
   | nothing_copied
   | too_long_to_paste
+  | matched(Outcome)
 
 // The score is shared, since the whole App is copied for every key.
 type Version { score: Frozen<Score>, cursor: Size }
@@ -98,7 +101,7 @@ spec fn kind_of(command: Command) -> Kind {
   match command {
     :step(_) | :go_to_start | :go_to_end | :go_to_next_flag | :toggle_rehearsal => :looks
     :toggle_mark | :drop_mark | :copy_passage => :looks
-    :place(_) | :toggle_pin | :complete => :divides
+    :place(_) | :toggle_pin | :complete | :match_returns => :divides
     :change_stroke_limit(_) | :change_leap_limit(_) => :divides
     :enter(_) | :insert_rest | :delete | :delete_previous | :transpose(_) | :paste => :writes
     :undo | :redo => :recalls
@@ -155,11 +158,12 @@ pub fn App.apply(edit self, command: Command) {
   }
 
   // **Dividing** never changes the melody. Nor does it move, free or add a pin, unless the composer
-  // placed or pinned that note, at the cursor or in the passage.
+  // placed or pinned that note, at the cursor or in the passage. Matching may only add pins.
   claim if kind_of(command) is :divides {
     has_same_melody(was, @score) and every at in 0..was.pulses.size {
       (is_at_cursor and at == cursor)
         or (is_by_hand and marked is some(passage) and passage.has(at))
+        or (command is :match_returns and not was.pulses[at].is_pinned())
         or @score.pulses[at] == was.pulses[at]
         or not (was.pulses[at].is_pinned() or @score.pulses[at].is_pinned())
     }
@@ -246,6 +250,12 @@ fn App.perform_on(edit self, passage: Passage, command: Command) {
       @notice = :copied(@clipboard.size)
     }
     :paste => @paste(passage.end)
+    :match_returns => {
+      outcome = matching.match_returns(edit @score, passage)
+      @mark = none
+      @cursor = outcome.first_pin else @cursor
+      @notice = :matched(outcome)
+    }
     else => {
       @mark = none
       @perform(command)
@@ -290,7 +300,7 @@ fn App.perform(edit self, command: Command) {
     }
     :toggle_mark => if end > 0 { @mark = min(@cursor, end - 1) }
     :drop_mark => {}
-    :transpose(_) | :copy_passage => @notice = :needs_passage
+    :transpose(_) | :copy_passage | :match_returns => @notice = :needs_passage
     :paste => @paste(@cursor)
   }
 }

@@ -5,6 +5,7 @@ import ./app { App, Command, max_pasted_cycle }
 import ./document { SaveStatus }
 import ./instruments
 import ./limits
+import ./matching { Outcome }
 import ./passage { Passage }
 import ./score { Score }
 import ./sheet
@@ -56,6 +57,7 @@ const passage_keys = [
   ("P", "paste"),
   ("h", "higher"),
   ("l", "lower"),
+  ("m", "match"),
   ("Esc", "unmark"),
 ]
 
@@ -161,9 +163,16 @@ fn status_line(app: App, fault: Str?) {
     some(:nothing_copied) => ("Nothing has been copied. Mark a passage, and press y.", warning)
     some(:too_long_to_paste) =>
       ("Not pasted: the cycle would exceed {max_pasted_cycle.with_commas()} pulses.", warning)
+    some(:matched(outcome)) => describe_matching(outcome)
   }
 
   ui.label(" {text}", style: style)
+}
+
+fn describe_matching(outcome: Outcome) -> (Text, Style) {
+  counts = "Returns: {outcome.matched} matched, {outcome.skipped} skipped."
+  pin = outcome.first_pin else return (counts, success)
+  ("{counts} The pin on pulse {pin + 1} is in the way.", warning)
 }
 
 // Says why the pulse is flagged, in a line for each player who breaks a limit there.
@@ -231,6 +240,7 @@ fn command_for(key: tui.Key, system_width: Size) -> Command? {
     :char(' ') => :toggle_rehearsal
     :char('v') => :toggle_mark
     :escape => :drop_mark
+    :char('m') => :match_returns
     :char('y') => :copy_passage
     :char('P') => :paste
     :char('h') => :transpose(:higher)
