@@ -1,12 +1,16 @@
 #!/usr/bin/env python3
-"""Completes long cycles in the built program, and checks the saved parts with none of its code."""
+"""Divides long cycles in the built program, and checks the saved parts with none of its code."""
 import fcntl, os, pty, random, re, signal, struct, sys, termios, time
 
 # The longest gong cycles have about a thousand pulses.
 PULSES = int(sys.argv[1]) if len(sys.argv) > 1 else 2048
 
+ESC, HOME, END = b"\x1b", b"\x1b[H", b"\x1b[F"
+DOWN, RIGHT, LEFT = b"\x1b[B", b"\x1b[C", b"\x1b[D"
+PAGE_DOWN = b"\x1b[6~"  # It moves by 16 pulses.
 
-def complete_on_terminal(path):
+
+def type_on_terminal(path, keys):
     child, terminal = pty.fork()
     if child == 0:
         os.execve(os.environ["PROGRAM"], ["kotekan", path], {**os.environ, "TERM": "xterm"})
@@ -14,7 +18,7 @@ def complete_on_terminal(path):
     output = b""
     while b"Melody" not in output:
         output += os.read(terminal, 65536)
-    os.write(terminal, b"cq")
+    os.write(terminal, keys + b"q")
     try:
         while os.read(terminal, 65536):
             pass
@@ -34,7 +38,7 @@ def check(name, melody, strokes, leap):
         file.write(f"strokes: {strokes} leap: {leap} melody: {signs} polos: {signs} ")
         file.write(f"sangsih: [.]x{len(melody)} pinned: 1")
     start = time.time()
-    complete_on_terminal("long.txt")
+    type_on_terminal("long.txt", b"c")
     print(f"{name}: {time.time() - start:.2f} s")
 
     with open("long.txt") as file:
@@ -50,8 +54,30 @@ def check(name, melody, strokes, leap):
         assert all(abs(a - b) <= leap for a, b in zip(keys, keys[1:]))
 
 
+def check_passages(name, keys, polos, sangsih):
+    """Doubles 3 4 until it has the most pulses that a paste allows, and then types the keys."""
+    start = time.time()
+    type_on_terminal(f"{name}.txt", b"34" + (HOME + b"v" + END + b"yP" + ESC) * 11 + keys)
+    print(f"{name}: {time.time() - start:.2f} s")
+
+    with open(f"{name}.txt") as file:
+        text = re.sub("#.*", "", file.read())
+    assert written_out(text, "polos") == list(polos), name
+    assert written_out(text, "sangsih") == list(sangsih), name
+
+
 signal.alarm(120)
 random.seed(1)
 check("a repeated figure", list("34534534") * (PULSES // 8), 2, 1)
 check("one key", ["5"] * PULSES, 3, 0)
 check("any key, loose limits", [str(random.randint(1, 10)) for _ in range(PULSES)], PULSES, 9)
+
+ALL = HOME + b"v" + END
+check_passages("one paste too many", b"P" + END + b"5", "34" * 2048 + "5", "." * 4097)
+check_passages("the whole cycle", ALL + b"hhlbpp" + DOWN, "." * 4096, "45" * 2048)
+check_passages("deleted and pasted", ALL + b"yxP", "34" * 2048, "." * 4096)
+check_passages("2,047 returns", HOME + DOWN + b"v" + RIGHT + b"m", ".4" * 2048, "3." * 2048)
+
+# Every other stretch is like this passage until its last note, which makes the slowest search.
+keys = HOME + PAGE_DOWN * 64 + b"9" + LEFT + b"v" + HOME + DOWN + b"m"
+check_passages("near misses", keys, "." * 1025 + "4" + "34" * 1535, "34" * 512 + "9" + "." * 3071)
