@@ -6,6 +6,7 @@ import ./limits
 import ./matching { Outcome }
 import ./parts { Part }
 import ./passage { Direction, NoKey, Passage }
+import ./returns
 import ./score { Lane, LeapLimit, Note, Player, Pulse, Score, Sign, StrokeLimit, differs_only_at }
 import ./search { NoFit }
 
@@ -91,6 +92,12 @@ fn parts_of(score: Score) -> List<Part> {
 
 // The marked pulses. The place past the end counts as the last pulse.
 pub fn App.passage(self) -> Passage? {
+  claim (result is none) == (@mark is none)
+  claim if result is some(passage) and @mark is some(mark) {
+    last = @score.pulses.size - 1
+    passage.first == min(mark, @cursor) and passage.end - 1 == min(max(mark, @cursor), last)
+  }
+
   Passage.between(try @mark, min(@cursor, @score.pulses.size - 1))
 }
 
@@ -145,8 +152,49 @@ pub fn App.apply(edit self, command: Command) {
     @score.pulses == was.pulses[..max(cursor - 1, 0)] + was.pulses[cursor..]
   }
 
-  claim if command is :delete | :delete_previous and marked is some(passage) {
-    @score.pulses == was.pulses[..passage.first] + was.pulses[passage.end..]
+  // **Working on a passage** changes its notes as asked, and no others, or else matches its
+  // returns.
+  claim if marked is some(passage) {
+    match command {
+      :place(lane) => passage.is_placed(was, @score, lane)
+      :toggle_pin => passage.has_toggled_pins(was, @score)
+      :transpose(direction) => if @notice is some(:no_key(reason)) {
+        @score == was and reason.direction == direction and passage.is_stopped_by(was, reason)
+      } else {
+        passage.is_transposed(was, @score, direction)
+      }
+      :delete | :delete_previous =>
+        @score.pulses == was.pulses[..passage.first] + was.pulses[passage.end..]
+      :match_returns => @notice is some(:matched(outcome))
+        and returns.is_matched(passage, was.pulses, @score.pulses, outcome)
+        and @score.limits == was.limits
+        and @cursor == (outcome.first_pin else cursor)
+      else => true
+    }
+  }
+
+  claim if marked is none and command is :transpose(_) | :copy_passage | :match_returns {
+    @score == was and @cursor == cursor and @notice == :needs_passage
+  }
+
+  // Only copying changes the copy, and pasting inserts just that.
+  claim @clipboard
+    == if command is :copy_passage and marked is some(passage) {
+      was.pulses[passage.first..passage.end]
+    } else {
+      old @clipboard
+    }
+
+  claim if command is :paste {
+    at = marked?.end else cursor
+    if @clipboard.is_empty() or was.pulses.size + @clipboard.size > 4096 {
+      @score == was and @cursor == cursor and @passage() == marked and @notice is not none
+    } else {
+      @score.pulses == was.pulses[..at] + @clipboard + was.pulses[at..]
+        and @passage() is some(pasted)
+        and pasted.first == at
+        and pasted.end == at + @clipboard.size
+    }
   }
 
   // Going to the next flag skips none, even where the cycle starts again.
@@ -226,6 +274,8 @@ pub fn App.rehearse_next_pulse(edit self) {
 fn App.version(self) -> Version { Version { score: Frozen.of(@score), cursor: @cursor } }
 
 fn App.restore(edit self, version: Version) {
+  proved require @mark is none
+
   @score = version.score.value
   @cursor = version.cursor
 }
@@ -264,6 +314,8 @@ fn App.perform_on(edit self, passage: Passage, command: Command) {
 }
 
 fn App.perform(edit self, command: Command) {
+  proved require @mark is none or kind_of(command) is :looks
+
   end = @score.pulses.size
   match command {
     :step(pulses) => @cursor += pulses.clamp(-@cursor, end - @cursor)
