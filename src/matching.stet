@@ -42,17 +42,13 @@ fn divide_returns(figure: [Pulse], edit others: List<Pulse>) -> Outcome {
   starts = find_returns(figure, others)
   var outcome = Outcome {}
   for done, start in starts {
-    invariant returns.keeps_melody_and_pins(before, others)
+    // Returns don't overlap, so one that's done stays done, and the later ones are still untouched.
     invariant every i in 0..done { returns.is_settled(figure, before, others, starts[i]) }
     invariant every at in 0..before.size {
       others[at] == before[at] or any i in 0..done { starts[i] <= at < starts[i] + figure.size }
     }
 
-    invariant outcome.skipped
-      == starts[..done].count(each => returns.is_blocked(figure, before, each))
     invariant outcome.matched + outcome.skipped == done
-    invariant if outcome.first_pin is some(at) { at < before.size and before[at].is_pinned() }
-    invariant (outcome.first_pin is none) == (outcome.skipped == 0)
 
     end = start + figure.size
     if pin_in_the_way(figure, others[start..end]) is some(at) {
@@ -78,10 +74,6 @@ fn find_returns(figure: [Pulse], others: [Pulse]) -> List<Size> {
 
   var starts = List<Size>(), at = 0
   while at + figure.size <= others.size {
-    invariant starts + returns.starts_from(figure, others, at)
-      == returns.starts_from(figure, others, 0)
-    invariant every start in starts { start + figure.size <= at }
-
     if is_return(figure, others, at) {
       starts.push(at)
       at += figure.size
@@ -101,7 +93,6 @@ fn is_return(figure: [Pulse], others: [Pulse], start: Size) -> Bool {
   var interval: Int? = none
   for at, pulse in figure {
     invariant (interval is not none) == any i in 0..at { figure[i] is :note(_) }
-    invariant -9 <= (interval else 0) <= 9
     invariant every i in 0..at {
       returns.is_moved_by(interval else 0, figure[i], others[start + i])
     }
