@@ -69,7 +69,7 @@ None.
 - Undo doesn't reach back into an earlier run.
 
 ### Passages
-- A passage runs from the mark to the cursor, either way, with both ends. The place past the end
+- A passage includes both its ends, and may be marked in either direction. The place past the end
   counts as the last pulse, and an empty cycle can't be marked. Any move, even `n`, stretches it.
 - Placing, pinning, `h`, `l`, `y` and `P` keep the mark, even if they're refused. Deleting and
   matching drop it. Every other command, and `O`, drops it and then works as usual, so undo never
@@ -77,19 +77,12 @@ None.
 - With nothing marked, `y`, `h`, `l` and `m` only ask for a passage, and Esc does nothing at all.
 - A terminal sends Alt and a key just as it sends Esc and then that key. While there's a mark, both
   are taken as the two keys. Otherwise both are ignored.
-- `p` pins all of a passage's notes, or frees them if all were pinned.
-- `h` and `l` keep lanes and pins. If a note would leave keys 1 to 10, nothing changes, the cursor
-  stays, and the screen names the first such pulse.
+- If `h` or `l` is refused, the screen names the first pulse that can't move, and the cursor stays.
 - After a passage is deleted, the cursor is where its first pulse was, whichever way it was marked.
-- The copy has lanes and pins, and lasts until the next `y` or quitting, whatever is undone.
-- `P` inserts the copy after the passage, or before the cursor if nothing is marked. The new pulses
-  become the passage, with the cursor on the last. It's refused if there's no copy, or if the cycle
-  would exceed 4,096 pulses. That limit is on `P` alone, and not on typing or on files.
-- A return is a stretch as long as the passage, with holds and rests in the same places, and every
-  note the same number of keys higher or lower, or unmoved. A passage without notes has none.
-- Matching searches from the pulse after the passage, round the cycle, to the pulse before it. It
-  takes the first return, and searches on from just after it, even if it skipped that one.
-- Each note in a return takes its counterpart's lane, and is pinned if either was. The passage gains
-  no pins. A return is skipped whole if a pinned note would move, and one that's already alike
-  counts as matched. The cursor goes to the first pin that the search finds in the way, or stays.
+- Undo leaves the copy alone. After `P`, the cursor is on the last new pulse. A `P` that's refused
+  says why. The limit of 4,096 pulses is on `P` alone, and not on typing or on files.
+- A passage without notes has no returns.
+- Matching takes the first return, and searches on from just after it, even if it skipped that one.
+  One that's already alike counts as matched. The passage gains no pins. The first pin in the way is
+  the first in the order of the search, and if there's none, the cursor stays.
 - Each change to a passage, and a whole matching, is one step of undo.

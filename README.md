@@ -38,11 +38,48 @@ both, and `c` to complete the rest:
 | `[` `]`, `<` `>` | Change the limit on strokes in a row, or on leaps |
 | `n` | Go to the next stroke that breaks a limit (`!`), and see why |
 | `c` | Divide all the notes that aren't pinned, or learn that no division fits |
+| `v`, `P` | Mark a passage, or paste the one that you copied, as below |
 | Space | Rehearse: go round the cycle slowly, and watch both players' keys |
 | `u`, `r`, `q` | Undo, redo, quit |
 
 The mouse does nothing here. To select text, most terminals need you to hold Shift.
 
+### Working on passages
+Divide a figure once, and then repeat it or match its returns. In a new file, type `34535435`, and
+divide it with Home, ↑ → `b` → ↓ → ↑ → ↓ → `b` → ↑ → ↓. Then:
+
+- **To repeat it,** mark it with Home, `v`, End, and copy it with `y`. `P` `P` adds it twice, `h` `h`
+  moves the last of those up to `56757657`, and `P` adds it once more at its first pitch.
+- **If you've already typed its returns,** say `56757657`, `45646546` and `34535435`, press `v` on
+  the figure's last pulse, then Home and `m`. The screen says "Returns: 3 matched, 0 skipped."
+
+Pin all of the figure's notes first, as that example does. Its copies and returns are then pinned
+too, so `c` divides only what lies between them.
+
+`v` starts a mark, and the passage runs from there to the cursor, however you move it. It's
+highlighted, and the last line gives its first and last pulse.
+
+| Keys | What they do while a passage is marked |
+|-|-|
+| ↑, ↓, `b` | Give all its notes to polos, sangsih or both, and pin them |
+| `p` | Pin all its notes, or free them if all were pinned |
+| `h`, `l` | Move every note one key higher or lower, unless one would leave keys 1 to 10 |
+| `x`, Delete, Backspace | Delete it |
+| `y` | Copy it, with its lanes and pins, until the next `y` or quitting |
+| `P` | Insert the copy after it, and mark the new pulses, so that `P` again repeats them |
+| `m` | Divide each of its returns in the same way, and drop the mark |
+| `v`, Esc | Drop the mark |
+
+The editor's other keys drop the mark and work as usual, so `c` still completes the whole cycle.
+With nothing marked, `P` inserts before the cursor. It won't take the cycle past 4,096 pulses.
+
+A *return* is a stretch as long as the passage, with holds and rests in the same places, and every
+note the same number of keys higher or lower, or unmoved. `m` searches from just after the passage,
+round the cycle, so a return may cross the end, but never overlaps the passage or another return.
+Each note takes its counterpart's lane, and is pinned if either was. If that would move a pinned
+note, the whole return is skipped, and the cursor goes to the first such pin. One `u` undoes it all.
+
+### The file
 Every change is saved in the file within a second, and the next run carries on from it. It's plain
 text, with the limits, the melody, the pins, and each part in number notation:
 
@@ -89,9 +126,24 @@ These hold for cycles of any length, on any keys and limits.
 - It says that no division fits only if none does, and then it changes nothing in the score. The
   pulse that it names is the first that no division gets through.
 
+**Passages**
+- Placing, pinning, freeing or moving a passage does that to all its notes, and changes no other
+  pulse. `h` and `l` keep lanes and pins. They're refused only if a note would leave keys 1 to 10,
+  and then they name the first such pulse and change nothing.
+- Deleting a passage keeps all the other pulses, with their lanes and pins.
+- Only `y` changes the copy, which is exactly the passage. `P` inserts exactly the copy, keeps all
+  the other pulses and marks the new ones. It's refused just when there's no copy, or the cycle
+  would exceed 4,096 pulses, and then it changes nothing.
+
+**Matching**
+- It never changes the melody, the limits or the passage, and never moves or frees a pinned note.
+- It finds just the returns that src/returns.stet defines. Each is wholly untouched if a pinned note
+  would have to move, and otherwise is divided exactly as the passage is. No other pulse changes,
+  and the two counts are right.
+
 **The other commands**
-- Placing or pinning a note changes no other pulse, and never the melody. Changing a limit changes
-  no pulse, and moving the cursor changes nothing in the score.
+- Placing or pinning one note changes no other pulse, and never the melody. Changing a limit changes
+  no pulse, and moving the cursor or the mark changes nothing in the score.
 - Entering, inserting or deleting a pulse keeps all the others, with their lanes and pins.
 - Each change to the score is kept for undo, which brings back the latest that's kept. Redo right
   after that brings back what was undone.
@@ -132,5 +184,8 @@ No rule rests on a check at run time.
 - A file that's refused is left alone, with exit code 1.
 - How the file is laid out in lines, its comments, and the reason that's given for refusing one.
 - The mouse changes nothing, and is given back to the terminal at the end and on Ctrl-Z.
+- Which commands start, keep or drop the mark, and where they leave the cursor. That the pin which
+  matching goes to is the first in the way is compared with a slow model.
 - The keys, the screen, the rehearsal, and long runs of undo and redo.
-- Cycles of 2,048 pulses are completed and saved by the built program.
+- Cycles of 2,048 pulses are completed and saved by the built program, which also pastes, moves,
+  matches and saves cycles of 4,096.
