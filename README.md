@@ -48,8 +48,8 @@ The mouse does nothing here. To select text, most terminals need you to hold Shi
 Divide a figure once, and then repeat it or match its returns. In a new file, type `34535435`, and
 divide it with Home, ↑ → `b` → ↓ → ↑ → ↓ → `b` → ↑ → ↓. Then:
 
-- **To repeat it,** mark it with Home, `v`, End, and copy it with `y`. `P` `P` adds it twice, `h` `h`
-  moves the last of those up to `56757657`, and `P` adds it once more at its first pitch.
+- **To repeat it,** mark it with Home, `v`, End, and copy it with `y`. `P` `P` adds it twice, and
+  `h` `h` moves the last of those up to `56757657`. `P` adds it once more at its first pitch.
 - **If you've already typed its returns,** say `56757657`, `45646546` and `34535435`, press `v` on
   the figure's last pulse, then Home and `m`. The screen says "Returns: 3 matched, 0 skipped."
 
