@@ -18,6 +18,9 @@ None.
 10. Matching never changes my melody, and never moves or frees a pinned note.
 11. Each return ends up divided exactly as my passage is, or wholly untouched.
 12. Apart from matching, working on a passage leaves every other note's key, lane and pin alone.
+13. The practice sheet shows the score that's on the screen when I press `w`: every pulse, once and
+    in order.
+14. Writing the sheet never changes my melody, lanes, pins or limits.
 
 ## Other rules
 - No note is ever without a player: a new one waits, unpinned, in the polos lane. Placing a note by
@@ -53,9 +56,9 @@ None.
   shown and tried again. Work that's still unsaved at the end gets a rescue copy and is printed,
   even if the score is empty or unchanged, and the exit code is 1, unless a signal ended the run. A
   score that came through a pipe can't be saved.
-- The rescue copy is the only second file. There are no backups, and `O` is final. The program
-  writes nowhere but the score's file and `kotekan-rescue`. A run whose work is saved makes neither
-  a copy nor the folder.
+- The rescue copy is the only second file that holds a score. There are no backups, and `O` is
+  final. The program writes nowhere but the score's file, `kotekan-rescue` and `kotekan-sheet.txt`.
+  A run whose work is saved makes neither a copy nor the folder.
 - `kotekan-rescue` may be a link to another folder, and the copy goes where it leads.
 - A name in `kotekan-rescue` is taken by anything at all, even an empty file, a folder, a broken
   link or a copy that another run is still writing.
@@ -86,3 +89,13 @@ None.
   One that's already alike counts as matched. The passage gains no pins. The first pin in the way is
   the first in the order of the search, and if there's none, the cursor stays.
 - Each change to a passage, and a whole matching, is one step of undo.
+
+### The practice sheet
+- By rule 6, `w` replaces only an earlier sheet or a blank file. A sheet is any file whose first
+  line is the sheet's title, so remarks that were added below that are lost. `O` doesn't force it.
+- The sheet never takes the place of the score's own file, even one that hasn't been saved yet.
+- `kotekan-sheet.txt` may be a link to a file that `w` would replace. A broken link is left alone.
+- A sheet is replaced whole or not at all. If the cycle is empty, an earlier sheet stays.
+- `w` drops the mark and stops a rehearsal even if no sheet is written. A sheet that fails isn't
+  tried again until the next `w`, and doesn't change the exit code.
+- A sheet can be written while the score isn't saved, and doesn't count as saving it.
