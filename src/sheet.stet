@@ -49,6 +49,23 @@ pub fn draw(edit frame: Frame, app: App) {
   }
 }
 
+// The rows of each system of the whole cycle, as a screen of this width shows them.
+pub fn systems_as_text(app: App, columns: Size) -> List<Text> {
+  systems_of(app.score.pulses.size, pulses_per_system(columns)).map(system => {
+    var frame = Frame.new((columns, system_height))
+    draw_system(edit frame, app, system)
+    frame.text()
+  })
+}
+
+fn systems_of(size: Size, width: Size) -> List<System> {
+  require width > 0
+
+  List.filled_by(size.ceil_div(width), index => {
+    System { first: index * width, end: min((index + 1) * width, size), top: 0 }
+  })
+}
+
 fn draw_system(edit frame: Frame, app: App, system: System) {
   for at in system.first..system.end by pulses_per_beat {
     frame.put(system.column(at) + 2, system.top + ruler_row, "╷{at + 1}", muted)
