@@ -1,21 +1,61 @@
 // The whole cycle as plain text, to hand to the players.
+import file_changes
+import file_details
+import io
+import system { FsError }
 import ./app { App }
 import ./limits
 import ./score { Score }
 import ./sheet
 
+pub const path: Path = "kotekan-sheet.txt"
 const title = "Two Players, One Melody: practice sheet"
 
 // The rows are those of a screen this wide, whatever the terminal's size.
 const columns = 80
 
+pub type Outcome = written | no_melody | is_score_file | not_a_sheet | failed(FsError)
+
+pub fn write(app: App, score_path: Path) -> Outcome {
+  if app.score.pulses.is_empty() { return :no_melody }
+  replace_file(text_of(app), score_path) catch e { :failed(e.reason) }
+}
+
+fn replace_file(text: Str, score_path: Path) -> Outcome {
+  if is_at_sheet(score_path) { return :is_score_file }
+
+  // Reading a pipe would freeze the screen, and a broken link could lead anywhere.
+  if io.stat_no_follow(path) is not none and io.stat(path)?.kind != :file { return :not_a_sheet }
+
+  seen = file_changes.snapshot(path)
+  if seen.bytes is some(bytes) and not is_replaceable(bytes) { return :not_a_sheet }
+  seen.replace_if_unchanged(path, text)
+  :written
+}
+
+// This goes by where a save would land, since the score's file may still be missing or blank.
+fn is_at_sheet(score_path: Path) -> Bool {
+  io.is_within(path, file_details.resolve_link(score_path)) catch io.Error {
+    reason: :missing | :not_folder | :denied | :invalid,
+    ..,
+  } {
+    false  // No save can land anywhere, and that needn't stop the sheet.
+  }
+}
+
+// An editor may have given a sheet a byte-order mark, or other line ends.
+fn is_replaceable(contents: [u8]) -> Bool {
+  text = contents.strip_prefix("\u{feff}") else contents
+  text.trim().is_empty() or text.cut('\n').0.trim_end() == title
+}
+
 fn text_of(app: App) -> Text {
   var text = "{title}\n{limits_line(app.score)}\n"
-  for system in sheet.systems_as_text(app, columns) {
+  for rows in sheet.systems_as_text(app, columns) {
     text.add("\n")
 
     // The cursor and the mark are only styles, but a pin is a sign, and the players don't need it.
-    for row in system.lines() { text.add("{row.replace("*", " ").trim_end()}\n") }
+    for row in rows.lines() { text.add("{row.replace("*", " ").trim_end()}\n") }
   }
 
   text

@@ -1,7 +1,12 @@
+import file_details
+import system { FakeDisk }
 import extra/term_ui as ui
+import ./notation
 import ./samples { pulses_of }
 import ./score { Limits, Pulse }
 import ./view
+
+with Fs, Disk, FileInfo, FileControl = FakeDisk.new()
 
 fn sheet_of(pulses: Str, allowed: Limits = Limits {}) -> Text {
   text_of(App.new(Score { pulses: pulses_of(pulses), limits: allowed }))
@@ -93,7 +98,7 @@ fn words_in_row(text: Str, row: Size) -> List<Text> {
   text.lines()[2..]
     .chunks(9)
     .list()
-    .flat_map(system => system[1 + row].words().list()[1..].map(word => "{word}"))
+    .flat_map(rows => rows[1 + row].words().list()[1..].map(word => "{word}"))
 }
 
 test "any sheet reads back as the melody and both parts, with each pulse once and in order" (
@@ -129,8 +134,104 @@ test "after any commands, the rows are the screen's, whatever the cursor and the
   expect text == text_of(App.new(editor.score))
 
   // The screen has room for 24 systems.
-  rows = text.lines()[2..].chunks(9).list().flat_map(system => system[1..].map(row => copy row))
+  rows = text.lines()[2..].chunks(9).list().flat_map(rows => rows[1..].map(row => copy row))
   if rows.size <= 24 * 8 {
     expect rows == screen.lines()[2..2 + rows.size].map(row => "{row.replace("*", " ").trim_end()}")
   }
+}
+
+fn write_melody(pulses: Str, score_path: Path = "s.txt") -> Outcome {
+  write(App.new(Score { pulses: pulses_of(pulses) }), score_path)
+}
+
+test "a later sheet takes the place of a longer one, but an empty cycle's doesn't" {
+  expect write_melody("") == :no_melody and not io.exists(path)
+  expect write_melody("{figure} ".repeat(4)) == :written and write_melody("1 2") == :written
+  expect write_melody("") == :no_melody and io.read_text(path) == sheet_of("1 2")
+}
+
+test "a sheet that an editor has saved is replaced too, and so is a blank file" {
+  earlier = sheet_of(figure)
+  io.save(path, each("{earlier}Slowly!", "\u{feff}{earlier.replace("\n", "\r\n")}", "", " \n"))
+  expect write_melody("1 2") == :written and io.read_text(path) == sheet_of("1 2")
+}
+
+test "any other file is left alone" {
+  score = notation.write(Score { pulses: pulses_of(figure) })
+  picture: List<u8> = [0xff, 0xd8, 0xff]
+  theirs = each(
+    copy "shopping list".bytes,
+    score.into_bytes(),
+    concat([title, "s to print"]),
+    concat(["\nmy list\n", title]),
+    picture,
+  )
+  io.save(path, theirs)
+  expect write_melody("1 2") == :not_a_sheet and io.read(path) == theirs
+}
+
+test "so is a folder, a pipe or a broken link" {
+  match each(0..3) {
+    0 => io.make_folders(path)
+    1 => file_details.make_pipe(path, 0o666)
+    else => file_details.make_symlink("elsewhere.txt", path)
+  }
+
+  before = io.list(".")
+  expect write_melody("1 2") == :not_a_sheet and io.list(".") == before
+}
+
+test "a link is followed to a sheet, and to nothing else" {
+  file_details.make_symlink("elsewhere.txt", path)
+  io.save("elsewhere.txt", "shopping list")
+  expect write_melody("1 2") == :not_a_sheet and io.read_text("elsewhere.txt") == "shopping list"
+  io.save("elsewhere.txt", sheet_of(figure))
+  expect write_melody("1 2") == :written and io.read_text("elsewhere.txt") == sheet_of("1 2")
+}
+
+test "the score's file is left alone under any name, even if it's missing or blank" {
+  io.make_folders("folder")
+  file_details.make_symlink(path, "link.txt")
+  file_details.make_symlink(".", "here")
+  if each(false, true) { io.save(path, "") }
+  names: List<Path> = [
+    path,
+    "./kotekan-sheet.txt",
+    "folder/../kotekan-sheet.txt",
+    "here/kotekan-sheet.txt",
+    "link.txt",
+  ]
+  before = io.list(".")
+  expect write_melody("1 2", names[each(0..5)]) == :is_score_file and io.list(".") == before
+}
+
+test "nor does a link lead the sheet to the score's file" {
+  file_details.make_symlink("s.txt", path)
+  expect write_melody("1 2") == :not_a_sheet and not io.exists("s.txt")
+  io.save("s.txt", "")
+  expect write_melody("1 2") == :is_score_file and io.read_text("s.txt") == ""
+}
+
+test "a score that can't be saved still gets a sheet" {
+  io.save("file", "")
+  io.make_folders("locked")
+  file_details.chmod("locked", 0)
+  file_details.make_symlink("loop", "loop")
+  names: List<Path> = ["missing/s.txt", "file/s.txt", "locked/s.txt", "loop"]
+  expect write_melody("1 2", names[each(0..4)]) == :written
+}
+
+test "a full disk is reported, and leaves the earlier sheet" {
+  _ = write_melody("1 2")
+  Fs.free_bytes = 0
+  expect write_melody(figure) == :failed(:full) and io.read_text(path) == sheet_of("1 2")
+}
+
+test "a power cut leaves the new sheet, or the old one if it wasn't reported as written" {
+  _ = write_melody("1 2")
+  Disk.power_loss_after = each(0..12)
+  outcome = write_melody(figure)
+  Disk.restart(each(0..10))
+  found = io.read_text(path)
+  expect found == sheet_of(figure) or (found == sheet_of("1 2") and outcome is :failed(_))
 }
