@@ -6,6 +6,7 @@ import ./limits
 import ./matching { Outcome }
 import ./parts { Part }
 import ./passage { Direction, NoKey, Passage }
+import ./practice_sheet
 import ./returns
 import ./score { Lane, LeapLimit, Note, Player, Pulse, Score, Sign, StrokeLimit, differs_only_at }
 import ./search { NoFit }
@@ -47,6 +48,7 @@ pub type Notice =
   | nothing_copied
   | too_long_to_paste
   | matched(Outcome)
+  | sheet(practice_sheet.Outcome)
 
 // The score is shared, since the whole App is copied for every key.
 type Version { score: Frozen<Score>, cursor: Size }
@@ -265,6 +267,12 @@ pub fn App.apply(edit self, command: Command) {
       @future.clear()
     }
   }
+}
+
+// Writing the sheet ends a mark or a rehearsal, as a command does.
+pub fn App.report_sheet(edit self, outcome: practice_sheet.Outcome) {
+  @apply(:drop_mark)
+  @notice = :sheet(outcome)
 }
 
 pub fn App.rehearse_next_pulse(edit self) {

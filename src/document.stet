@@ -7,7 +7,7 @@ import ./score { Score }
 pub type SaveStatus = saved | waiting | changed_elsewhere | failed(io.Error)
 
 pub type Document {
-  path: Path,
+  pub readonly path: Path,
   // The score that was last read from the file or saved in it.
   score: Score,
   last_save: SaveStatus = :saved,

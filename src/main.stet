@@ -11,6 +11,7 @@ import extra/term_ui as ui
 import ./app { App }
 import ./document { Document }
 import ./notation
+import ./practice_sheet
 import ./rescue
 import ./signals
 import ./view
@@ -20,10 +21,11 @@ data Options { file: cli.File }
 
 Options is cli.Cli { file as "FILE" }
 
-// Nothing writes a file but a save or a rescue, and only these two functions do either.
-claim never uses files except [files.read, Document.save, rescue.save_copy]
+// Nothing writes a file but a save, a rescue or the sheet, and only these functions do those.
+claim never uses files except [files.read, Document.save, rescue.save_copy, practice_sheet.write]
 claim never uses Document.save except [autosave, save_or_rescue]
 claim never uses rescue.save_copy except [save_or_rescue]
+claim never uses practice_sheet.write except [write_sheet]
 
 // How long the program has to finish after a signal such as SIGTERM.
 const time_to_stop = 5s
@@ -58,13 +60,18 @@ fn autosave(edit state: State) {
   }
 }
 
+fn write_sheet(edit state: State) {
+  state.app.report_sheet(practice_sheet.write(state.app, state.document.path))
+}
+
 // Takes over the terminal, runs the view until it ends, and then puts the terminal back.
 fn run_on_screen(edit state: State) -> ui.Ending {
   // The view ignores the mouse. But unless it's asked for, a terminal sends the wheel as ↑ and ↓.
   options = ui.Options { uses_mouse: true }
   (ending, _) = terminal.full_screen(time_to_stop, screen => with ScreenIo = screen.io() {
     ui.run(edit state, options, (edit draft, edit provider) => with ui.View = edit provider {
-      view.show(edit draft.app, draft.document.status(draft.app.score))
+      wants_sheet = view.show(edit draft.app, draft.document.status(draft.app.score))
+      if wants_sheet { write_sheet(edit draft) }
       autosave(edit draft)
     })
   })

@@ -629,3 +629,143 @@ test "O drops the mark, and still overwrites the file" with scenarios {
     expect piece_has("1 2") and not screen(program).contains("Marked")
   })
 }
+
+const sheet_name = "kotekan-sheet.txt"
+const was_written = "The practice sheet was written to kotekan-sheet.txt."
+
+// These type 34535435 and divide it, and then repeat it three times, once at another pitch.
+const figure_keys =
+  "34535435\x1b[H\x1b[A\x1b[Cb\x1b[C\x1b[B\x1b[C\x1b[A\x1b[C\x1b[B\x1b[Cb\x1b[C\x1b[A\x1b[C\x1b[B"
+
+const repeats_keys = "{figure_keys}\x1b[Hv\x1b[FyPPhhP"
+
+test "w writes the sheet, and the screen names it" with scenarios {
+  scenarios.run(main, autostart: false, () => {
+    (keys, expected) = each((figure_keys, samples.figure_sheet), ("345]]<<", samples.flagged_sheet))
+    press(open_piece("s.txt"), "{keys}w", was_written)
+    expect read_file(sheet_name) == expected
+  })
+}
+
+test "w drops the mark, leaves the cursor, and isn't a step of undo" with scenarios {
+  scenarios.run(main, autostart: false, () => {
+    program = open_piece("s.txt")
+    press(program, "{repeats_keys}{each("", "\x1b")}w", was_written)
+    expect screen(program).contains("Pulse 32 of 32") and not screen(program).contains("Marked")
+    expect read_file(sheet_name) == samples.repeats_sheet
+
+    press(program, "u\x1b[H", "Pulse 1 of 24")
+    program.type_text("q")
+    expect program.wait_for_exit(2s) == 0 and read_file(sheet_name) == samples.repeats_sheet
+  })
+}
+
+test "the sheet is the same on a terminal of any size" with scenarios {
+  scenarios.run(main, autostart: false, () => {
+    program = open_piece("s.txt")
+    (columns, rows) = each((200, 50), (30, 8))
+    program.resize(columns, rows)
+    wait(100ms)
+    program.type_text("{repeats_keys}wq")
+    expect program.wait_for_exit(2s) == 0 and read_file(sheet_name) == samples.repeats_sheet
+  })
+}
+
+test "a later run brings the sheet up to date, even with another piece" with scenarios {
+  scenarios.run(main, autostart: false, () => {
+    first = open_piece("s.txt")
+    first.type_text("{repeats_keys}wq")
+    expect first.wait_for_exit(2s) == 0
+    press(open_piece("s.txt"), "v\x1b[Fx3-0.\x1b[H\x1b[C\x1b[C\x1b[Bw", was_written)
+    expect read_file(sheet_name) == samples.tenth_key_sheet
+
+    write_file("pieces/other.txt", "")
+    press(open_piece("pieces/other.txt"), "{figure_keys}w", was_written)
+    expect read_file(sheet_name) == samples.figure_sheet
+  })
+}
+
+test "an empty cycle has no sheet, and nothing but w writes one" with scenarios {
+  scenarios.run(main, autostart: false, () => {
+    program = open_piece("s.txt")
+    press(program, "w", "There's no melody to write.")
+    program.type_text("345{each("", "W", "\x17", "\x1bw", "\x1b[200~w\x1b[201~")}q")
+    expect program.wait_for_exit(2s) == 0 and all_files().keys() == ["s.txt"]
+  })
+}
+
+test "the sheet has the keys before w, and none that come right after it" with scenarios {
+  scenarios.run(main, autostart: false, () => {
+    program = open_piece("s.txt")
+    program.type_text("345]]<<w67q")
+    expect program.wait_for_exit(2s) == 0 and read_file(sheet_name) == samples.flagged_sheet
+  })
+}
+
+test "w stops a rehearsal where it is" with scenarios {
+  scenarios.run(main, autostart: false, () => {
+    program = open_piece("s.txt")
+    press(program, "1234567 w", was_written)
+    wait(1s)
+    expect screen(program).contains("Pulse 1 of 7")
+  })
+}
+
+test "if the sheet can't be written, the screen says why and the work goes on" with scenarios {
+  scenarios.run(main, autostart: false, () => {
+    program = open_piece("s.txt")
+    set_disk_fault(:full)
+    press(program, "345vw", "Can't write sheet: the disk is full.")
+    expect not screen(program).contains("Marked")
+    set_disk_fault(:ok)
+    write_file(sheet_name, "shopping list")
+    press(program, "w", "isn't a sheet")
+    program.type_text("O6q")
+    expect program.wait_for_exit(2s) == 0 and read_file(sheet_name) == "shopping list"
+    expect score_in("s.txt") == Score { pulses: pulses_of("3 4 5 6") }
+  })
+}
+
+test "a score that has the sheet's name keeps its file, saved yet or not" with scenarios {
+  scenarios.run(main, autostart: false, () => {
+    program = open_piece(sheet_name)
+    press(program, "345w", "this score's own file")
+    press(program, "6", "Saved")
+    press(program, "w", "this score's own file")
+    program.type_text("q")
+    expect program.wait_for_exit(2s) == 0
+    expect score_in(sheet_name) == Score { pulses: pulses_of("3 4 5 6") }
+  })
+}
+
+test "the sheet shows the screen's score, whatever has become of its file" with scenarios {
+  scenarios.run(main, autostart: false, () => {
+    program = open_piece("s.txt")
+    write_file("s.txt", contents_of(each(Other.all)))
+    press(program, "345]]<<", "Not saved")
+    press(program, "w", was_written)
+    program.type_text("q")
+    expect program.wait_for_exit(2s) == 1 and read_file(sheet_name) == samples.flagged_sheet
+  })
+}
+
+test "of two runs that write a sheet at once, one wins and the other says so" with scenarios {
+  scenarios.run(main, autostart: false, () => {
+    (first, second) = (open_piece("a.txt"), open_piece("b.txt"))
+    press(first, figure_keys, "Pulse 8 of 8")
+    press(second, "345]]<<", "Widest leap: 1")
+    wait(1s)
+    set_disk_fault(:slow(each(1ms, 100ms)))
+    for program in [first, second] { program.type_text("w") }
+    wait(10s)
+
+    has_first_won = read_file(sheet_name) == samples.figure_sheet
+    expect has_first_won or read_file(sheet_name) == samples.flagged_sheet
+    (winner, loser) = if has_first_won { (first, second) } else { (second, first) }
+    expect screen(winner).contains(was_written) and screen(loser).contains("Can't write")
+    set_disk_fault(:ok)
+    press(loser, "w", was_written)
+    expect read_file(sheet_name)
+      == if has_first_won { samples.flagged_sheet } else { samples.figure_sheet }
+  })
+}

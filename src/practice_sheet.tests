@@ -15,82 +15,20 @@ fn sheet_of(pulses: Str, allowed: Limits = Limits {}) -> Text {
 const figure = "3p 4b 5s 3p 5s 4b 3p 5s"
 
 test "a sheet has the limits and the screen's rows, without the pins" {
-  expect sheet_of(figure) == """
-    Two Players, One Melody: practice sheet
-    Strokes in a row: 2. Widest leap: 3. Within the limits.
-
-                ╷1              ╷5
-      repeat
-      damp         x3  x4      x3      x4  x3
-     Polos      3   4   .   3   .   4   3   .
-     Melody     3   4   5   3   5   4   3   5   ↺
-     Sangsih    .   4   5   .   5   4   .   5
-      damp     x5      x4  x5      x5  x4
-      repeat
-
-    """
+  expect sheet_of(figure) == samples.figure_sheet
 }
 
 test "a sheet has a system for every 16 pulses, with its brackets" {
-  expect sheet_of("{figure} {figure} 5p 6b 7s 5p 7s 6b 5p 7s {figure}") == """
-    Two Players, One Melody: practice sheet
-    Strokes in a row: 2. Widest leap: 3. Within the limits.
-
-                ╷1              ╷5              ╷9              ╷13
-      repeat  ╭×2─────────────────────────────┬──────────────────────────────╮
-      damp         x3  x4      x3      x4  x3      x3  x4      x3      x4  x3
-     Polos      3   4   .   3   .   4   3   .   3   4   .   3   .   4   3   .
-     Melody     3   4   5   3   5   4   3   5   3   4   5   3   5   4   3   5
-     Sangsih    .   4   5   .   5   4   .   5   .   4   5   .   5   4   .   5
-      damp     x5      x4  x5      x5  x4      x5      x4  x5      x5  x4
-      repeat  ╰×2─────────────────────────────┴──────────────────────────────╯
-
-                ╷17             ╷21             ╷25             ╷29
-      repeat
-      damp         x5  x6      x5      x6  x5      x3  x4      x3      x4  x3
-     Polos      5   6   .   5   .   6   5   .   3   4   .   3   .   4   3   .
-     Melody     5   6   7   5   7   6   5   7   3   4   5   3   5   4   3   5   ↺
-     Sangsih    .   6   7   .   7   6   .   7   .   4   5   .   5   4   .   5
-      damp     x5      x6  x7      x7  x6      x7      x4  x5      x5  x4
-      repeat
-
-    """
+  expect sheet_of("{figure} {figure} 5p 6b 7s 5p 7s 6b 5p 7s {figure}") == samples.repeats_sheet
 }
 
 test "flags stay, and are counted" {
-  expect sheet_of("3 4 5", Limits { strokes: 4, leap: 1 }) == """
-    Two Players, One Melody: practice sheet
-    Strokes in a row: 4. Widest leap: 1. 3 pulses flagged.
-
-                ╷1
-      repeat
-      damp     x5  x3  x4
-     Polos     !3  !4  !5
-     Melody     3   4   5   ↺
-     Sangsih    .   .   .
-      damp
-      repeat
-
-    """
-
+  expect sheet_of("3 4 5", Limits { strokes: 4, leap: 1 }) == samples.flagged_sheet
   expect sheet_of("3 4 5 .").lines()[1] == "Strokes in a row: 2. Widest leap: 3. 1 pulse flagged."
 }
 
 test "holds, rests and the tenth key line up" {
-  expect sheet_of("3 - 10s .") == """
-    Two Players, One Melody: practice sheet
-    Strokes in a row: 2. Widest leap: 3. Within the limits.
-
-                ╷1
-      repeat
-      damp             x3
-     Polos      3   -   .   .
-     Melody     3   -  10   .   ↺
-     Sangsih    .   .  10   .
-      damp                x10
-      repeat
-
-    """
+  expect sheet_of("3 - 10s .") == samples.tenth_key_sheet
 }
 
 // The words in one of the eight rows, through all the systems.
@@ -128,7 +66,7 @@ test "after any commands, the rows are the screen's, whatever the cursor and the
   var editor = App.new(Score { pulses }), session = ui.Session.new((80, 200))
   for command in commands.first_items(12) { editor.apply(command) }
   screen = session
-    .render((edit provider) => with ui.View = edit provider { view.show(edit editor, :saved) })
+    .render((edit provider) => with ui.View = edit provider { _ = view.show(edit editor, :saved) })
     .text()
   text = text_of(editor)
   expect text == text_of(App.new(editor.score))

@@ -7,6 +7,7 @@ import ./instruments
 import ./limits
 import ./matching { Outcome }
 import ./passage { Passage }
+import ./practice_sheet
 import ./score { Score }
 import ./sheet
 
@@ -61,8 +62,10 @@ const passage_keys = [
   ("Esc", "unmark"),
 ]
 
-// This runs again after every key or timer, so the state changes only inside a handler.
-pub fn show(edit app: App, saving: SaveStatus) {
+// This runs again after every key or timer, so the state changes only inside a handler. It returns
+// true once for each press of w, and leaves writing the sheet to its caller.
+pub fn show(edit app: App, saving: SaveStatus) -> Bool {
+  var wants_sheet = false
   ui.with_size((columns, _) => {
     title_line(app, saving)
     limits_line(app.score)
@@ -84,14 +87,17 @@ pub fn show(edit app: App, saving: SaveStatus) {
 
     if passage is some(marked) { passage_line(marked) } else { help_line(dividing_keys) }
 
-    ui.on_event(event => handle(edit app, event, sheet.pulses_per_system(columns)))
+    ui.on_event(
+      event => handle(edit app, edit wants_sheet, event, sheet.pulses_per_system(columns))
+    )
   })
 
   if app.is_rehearsing and ui.every("rehearsal", rehearsal_pulse) { app.rehearse_next_pulse() }
+  wants_sheet
 }
 
 // Returns false if the event means nothing here.
-fn handle(edit app: App, event: tui.Event, system_width: Size) -> Bool {
+fn handle(edit app: App, edit wants_sheet: Bool, event: tui.Event, system_width: Size) -> Bool {
   is_marked = app.passage() is not none
   :key(key, mods) = event else return false
   match mods {
@@ -103,6 +109,7 @@ fn handle(edit app: App, event: tui.Event, system_width: Size) -> Bool {
 
   match key {
     :char('q') => ui.quit()
+    :char('w') => wants_sheet = true
     :escape if not is_marked => return false
     else => app.apply(command_for(key, system_width) else return false)
   }
@@ -164,6 +171,7 @@ fn status_line(app: App, fault: Str?) {
     some(:too_long_to_paste) =>
       ("Not pasted: the cycle would exceed {max_pasted_cycle.with_commas()} pulses.", warning)
     some(:matched(outcome)) => describe_matching(outcome)
+    some(:sheet(outcome)) => describe_sheet(outcome)
   }
 
   ui.label(" {text}", style: style)
@@ -173,6 +181,18 @@ fn describe_matching(outcome: Outcome) -> (Text, Style) {
   counts = "Returns: {outcome.matched} matched, {outcome.skipped} skipped."
   pin = outcome.first_pin else return (counts, success)
   ("{counts} The pin on pulse {pin + 1} is in the way.", warning)
+}
+
+fn describe_sheet(outcome: practice_sheet.Outcome) -> (Text, Style) {
+  name = practice_sheet.path.display()
+  match outcome {
+    :written => ("The practice sheet was written to {name}.", success)
+    :no_melody => ("There's no melody to write.", warning)
+    :is_score_file => ("Can't write {name}: it's this score's own file.", warning)
+    :not_a_sheet => ("Can't write {name}: what's there isn't a sheet. Move it first.", warning)
+    // The longest reasons leave no room for the name.
+    :failed(reason) => ("Can't write sheet: {reason}.", warning)
+  }
 }
 
 // Says why the pulse is flagged, in a line for each player who breaks a limit there.

@@ -16,7 +16,7 @@ const delete = "\x1b[3~"
 const escape = "\x1b"
 
 fn render(edit session: ui.Session, edit app: App) -> tui.Frame {
-  session.render((edit provider) => with ui.View = edit provider { show(edit app, :saved) })
+  session.render((edit provider) => with ui.View = edit provider { _ = show(edit app, :saved) })
 }
 
 fn frame_after(keys: Str, size: (Int, Int) = (80, 24)) -> tui.Frame {
@@ -495,4 +495,10 @@ test "at 80 by 24, nothing about a passage is cut off, however large its numbers
   expect render(edit session, edit app)
     .text()
     .contains("Returns: 6799 matched, 3400 skipped. The pin on pulse 1 is in the way.")
+}
+
+test "at 80 by 24, no answer about the sheet is cut off" (outcome: practice_sheet.Outcome) {
+  var app = App.new(Score {}), session = ui.Session.new((80, 24))
+  app.report_sheet(outcome)
+  expect render(edit session, edit app).text().contains(describe_sheet(outcome).0)
 }
