@@ -38,6 +38,7 @@ const dividing_keys = [
   ("v", "mark"),
   ("c", "complete"),
   ("Space", "rehearse"),
+  ("w", "sheet"),
   ("q", "quit"),
 ]
 
@@ -50,6 +51,7 @@ const stretching_keys = [
   ("p", "pin"),
   ("x", "delete"),
   ("u", "undo"),
+  ("w", "sheet"),
   ("q", "quit"),
 ]
 
@@ -80,12 +82,16 @@ pub fn show(edit app: App, saving: SaveStatus) -> Bool {
     if app.notice is none and faults is [_, second] {
       ui.label(" {second}", style: warning)
     } else if passage is none {
-      help_line(writing_keys)
+      help_line(writing_keys, columns)
     } else {
-      help_line(stretching_keys)
+      help_line(stretching_keys, columns)
     }
 
-    if passage is some(marked) { passage_line(marked) } else { help_line(dividing_keys) }
+    if passage is some(marked) {
+      passage_line(marked, columns)
+    } else {
+      help_line(dividing_keys, columns)
+    }
 
     ui.on_event(
       event => handle(edit app, edit wants_sheet, event, sheet.pulses_per_system(columns))
@@ -217,17 +223,20 @@ fn faults_at_cursor(app: App) -> List<Text> {
   lines
 }
 
-fn passage_line(passage: Passage) {
+fn passage_line(passage: Passage, columns: Size) {
   ui.row(() => {
     ui.label(" Marked {passage.first + 1} to {passage.end} ", style: sheet.marked)
-    help_line(passage_keys)
+    help_line(passage_keys, columns)
   })
 }
 
-fn help_line(keys: [(Str, Str)]) {
+// The entries are two spaces apart if there's room, and otherwise one.
+fn help_line(keys: [(Str, Str)], columns: Size) {
+  spaced_out = keys.map(((key, meaning)) => " {key} {meaning}").join(" ")
+  gap = if spaced_out.char_count() <= columns { " " } else { "" }
   runs = keys.flat_map(((key, meaning)) => [
     tui.Run { text: " {key} ", style: Style { bold: true } },
-    tui.Run { text: "{meaning} ", style: muted },
+    tui.Run { text: "{meaning}{gap}", style: muted },
   ])
   ui.styled_text(runs)
 }

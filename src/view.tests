@@ -502,3 +502,13 @@ test "at 80 by 24, no answer about the sheet is cut off" (outcome: practice_shee
   app.report_sheet(outcome)
   expect render(edit session, edit app).text().contains(describe_sheet(outcome).0)
 }
+
+test "the help shows w at 80 by 24, and all its other keys too" {
+  expect frame_after("12").text().lines().last_items(2) == [
+    " 1-9 0 key  - hold  . rest  ←→ move  i insert  P paste  x delete  u undo  r redo",
+    " ↑ polos ↓ sangsih b both p pin v mark c complete Space rehearse w sheet q quit",
+  ]
+
+  expect says_after("12v", "u undo w sheet q quit")
+  expect frame_after("12", (100, 24)).text().contains("Space rehearse  w sheet  q quit")
+}
