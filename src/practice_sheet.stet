@@ -62,11 +62,10 @@ fn text_of(app: App) -> Text {
 }
 
 fn limits_line(score: Score) -> Text {
-  flagged = limits.flagged_pulses(score).size
-  verdict = if flagged == 0 {
-    "Within the limits"
-  } else {
-    "{flagged.with_noun("pulse", "pulses")} flagged"
+  verdict = match limits.flagged_pulses(score).size {
+    0 => "Within the limits"
+    1 => "1 pulse flagged"
+    count => "{count} pulses flagged"  // Unlike the screen's, this count has no comma.
   }
 
   "Strokes in a row: {score.limits.strokes}. Widest leap: {score.limits.leap}. {verdict}."

@@ -27,6 +27,10 @@ test "flags stay, and are counted" {
   expect sheet_of("3 4 5 .").lines()[1] == "Strokes in a row: 2. Widest leap: 3. 1 pulse flagged."
 }
 
+test "a count of thousands has no comma" {
+  expect sheet_of("3 4 ".repeat(500)).lines()[1].ends_with(". 1000 pulses flagged.")
+}
+
 test "holds, rests and the tenth key line up" {
   expect sheet_of("3 - 10s .") == samples.tenth_key_sheet
 }
