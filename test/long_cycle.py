@@ -9,6 +9,9 @@ ESC, HOME, END = b"\x1b", b"\x1b[H", b"\x1b[F"
 DOWN, RIGHT, LEFT = b"\x1b[B", b"\x1b[C", b"\x1b[D"
 PAGE_DOWN = b"\x1b[6~"  # It moves by 16 pulses.
 
+# These double 3 4 until it has the most pulses that a paste allows.
+LONGEST = b"34" + (HOME + b"v" + END + b"yP" + ESC) * 11
+
 
 def type_on_terminal(path, keys):
     child, terminal = pty.fork()
@@ -55,15 +58,29 @@ def check(name, melody, strokes, leap):
 
 
 def check_passages(name, keys, polos, sangsih):
-    """Doubles 3 4 until it has the most pulses that a paste allows, and then types the keys."""
+    """Types the keys on the longest cycle that pasting can make."""
     start = time.time()
-    type_on_terminal(f"{name}.txt", b"34" + (HOME + b"v" + END + b"yP" + ESC) * 11 + keys)
+    type_on_terminal(f"{name}.txt", LONGEST + keys)
     print(f"{name}: {time.time() - start:.2f} s")
 
     with open(f"{name}.txt") as file:
         text = re.sub("#.*", "", file.read())
     assert written_out(text, "polos") == list(polos), name
     assert written_out(text, "sangsih") == list(sangsih), name
+
+
+def check_sheet(name, path, keys, melody):
+    """Types the keys and then w, and returns the sheet's lines."""
+    start = time.time()
+    type_on_terminal(path, keys + b"w")
+    print(f"{name}: {time.time() - start:.2f} s")
+
+    with open("kotekan-sheet.txt", encoding="utf-8") as file:
+        lines = file.read().splitlines()
+    assert " ".join(line[10:] for line in lines[7::9]).split() == [*melody, "↺"], name
+    numbers = " ".join(lines[3::9]).split()
+    assert numbers == [f"╷{number}" for number in range(1, len(melody) + 1, 4)], name
+    return lines
 
 
 signal.alarm(120)
@@ -81,3 +98,7 @@ check_passages("2,047 returns", HOME + DOWN + b"v" + RIGHT + b"m", ".4" * 2048, 
 # Every other stretch is like this passage until its last note, which makes the slowest search.
 keys = HOME + PAGE_DOWN * 64 + b"9" + LEFT + b"v" + HOME + DOWN + b"m"
 check_passages("near misses", keys, "." * 1025 + "4" + "34" * 1535, "34" * 512 + "9" + "." * 3071)
+
+lines = check_sheet("the longest sheet", "sheet.txt", LONGEST, "34" * 2048)
+assert lines[1].endswith(" 4096 pulses flagged.") and len(lines) == 2306
+assert "".join(lines).count("↺") == 1

@@ -35,3 +35,5 @@ def check(keys, melody):
 
 check(b"7", b"7 2")
 check(b"", b"1 2")
+check(b"w", b"1 2")
+assert os.path.exists("kotekan-sheet.txt")

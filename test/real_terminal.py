@@ -73,6 +73,25 @@ def a_linked_rescue_folder():
     assert run.exit_code() == 1 and melody_in(f"{elsewhere}/1.txt") == "3 4 5"
 
 
+def a_sheet_of_a_score_elsewhere():
+    run = Run(tempfile.mkdtemp(dir=FOLDER) + "/s.txt")
+    os.mkfifo("kotekan-sheet.txt")
+    run.press(b"345w", b"Move it first")
+    os.remove("kotekan-sheet.txt")
+    run.press(b"6w", b"practice")
+    run.press(b"q", b"")
+    assert run.exit_code() == 0 and os.listdir() == ["kotekan-sheet.txt"]
+    assert b" Melody     3   4   5   6 " in Path("kotekan-sheet.txt").read_bytes()
+
+
+def a_score_that_links_to_the_sheet():
+    os.symlink("kotekan-sheet.txt", "s.txt")
+    run = Run("s.txt")
+    run.press(b"345w", b"own file")
+    run.press(b"q", b"")
+    assert run.exit_code() == 0 and melody_in("s.txt") == "3 4 5"
+
+
 def every_signal():
     names = "TERM INT HUP QUIT USR1 USR2 ALRM VTALRM PROF XCPU IO PWR".split()
     numbers = [signal.Signals["SIG" + name] for name in names]
@@ -91,6 +110,13 @@ def every_signal():
 
 signal.alarm(120)
 resource.setrlimit(resource.RLIMIT_CORE, (0, 0))
-for check in [closing_the_terminal, closing_several_together, a_linked_rescue_folder, every_signal]:
+for check in [
+    closing_the_terminal,
+    closing_several_together,
+    a_linked_rescue_folder,
+    a_sheet_of_a_score_elsewhere,
+    a_score_that_links_to_the_sheet,
+    every_signal,
+]:
     os.chdir(tempfile.mkdtemp(dir=FOLDER))
     check()
