@@ -271,6 +271,14 @@ pub fn App.apply(edit self, command: Command) {
 
 // Writing the sheet ends a mark or a rehearsal, as a command does.
 pub fn App.report_sheet(edit self, outcome: practice_sheet.Outcome) {
+  // Nothing else changes, so it isn't a step of undo.
+  claim identical(self, App {
+    ..old self,
+    mark: none,
+    is_rehearsing: false,
+    notice: :sheet(outcome),
+  })
+
   @apply(:drop_mark)
   @notice = :sheet(outcome)
 }

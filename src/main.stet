@@ -61,6 +61,14 @@ fn autosave(edit state: State) {
 }
 
 fn write_sheet(edit state: State) {
+  // **The sheet** is of what's on the screen, and writing it changes nothing in the score.
+  claim before practice_sheet.write(shown, score_path) {
+    identical(shown, old state.app) and score_path == old state.document.path
+  }
+
+  claim state.app.score == old state.app.score and state.app.cursor == old state.app.cursor
+  claim any practice_sheet.write(_, _) returned outcome { state.app.notice == :sheet(outcome) }
+
   state.app.report_sheet(practice_sheet.write(state.app, state.document.path))
 }
 

@@ -5,6 +5,7 @@ import io
 import system { FsError }
 import ./app { App }
 import ./limits
+import ./page
 import ./score { Score }
 import ./sheet
 
@@ -17,6 +18,26 @@ const columns = 80
 pub type Outcome = written | no_melody | is_score_file | not_a_sheet | failed(FsError)
 
 pub fn write(app: App, score_path: Path) -> Outcome {
+  claim (result == :no_melody) == app.score.pulses.is_empty()
+  claim (result == :written) == (file_changes.Snapshot.replace_if_unchanged returned _)
+
+  // The only thing that it writes is this score's sheet, under the sheet's name.
+  claim never uses files except [files.read, file_changes.Snapshot.replace_if_unchanged]
+  claim before file_changes.Snapshot.replace_if_unchanged(_, to, bytes) {
+    to == path
+      and not app.score.pulses.is_empty()
+      and any text_of(shown) returned text { identical(shown, app) and text == bytes }
+  }
+
+  // **Someone else's file** is left alone, and so is the score's.
+  claim before file_changes.Snapshot.replace_if_unchanged(seen, _, _) {
+    is_at_sheet(score_path) returned false
+      and (any file_changes.snapshot(from, _) returned found {
+        from == path and identical(found, seen)
+      })
+      and if seen.bytes is some(bytes) { is_replaceable(bytes) }
+  }
+
   if app.score.pulses.is_empty() { return :no_melody }
   replace_file(text_of(app), score_path) catch e { :failed(e.reason) }
 }
@@ -45,6 +66,11 @@ fn is_at_sheet(score_path: Path) -> Bool {
 
 // An editor may have given a sheet a byte-order mark, or other line ends.
 fn is_replaceable(contents: [u8]) -> Bool {
+  claim if result {
+    rest = page.without_mark(contents)
+    rest.starts_with(title) or every byte in rest { byte.is_space() }
+  }
+
   text = contents.strip_prefix("\u{feff}") else contents
   text.trim().is_empty() or text.cut('\n').0.trim_end() == title
 }

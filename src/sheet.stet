@@ -61,6 +61,14 @@ pub fn systems_as_text(app: App, columns: Size) -> List<Text> {
 fn systems_of(size: Size, width: Size) -> List<System> {
   require width > 0
 
+  // **Every pulse** is in one system, in order: each begins where the one before it ends.
+  claim (result.last()?.end else 0) == size
+  claim every index, system in result {
+    system.first == (if index == 0 { 0 } else { result[index - 1].end })
+      and system.first < system.end <= system.first + width
+      and (system.end == size or system.end == system.first + width)
+  }
+
   List.filled_by(size.ceil_div(width), index => {
     System { first: index * width, end: min((index + 1) * width, size), top: 0 }
   })
