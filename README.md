@@ -40,6 +40,7 @@ both, and `c` to complete the rest:
 | `c` | Divide all the notes that aren't pinned, or learn that no division fits |
 | `v`, `P` | Mark a passage, or paste the one that you copied, as below |
 | Space | Rehearse: go round the cycle slowly, and watch both players' keys |
+| `w` | Write a practice sheet for the players, as below |
 | `u`, `r`, `q` | Undo, redo, quit |
 
 The mouse does nothing here. To select text, most terminals need you to hold Shift.
@@ -78,6 +79,32 @@ note the same number of keys higher or lower, or unmoved. `m` searches from just
 round the cycle, so a return may cross the end, but never overlaps the passage or another return.
 Each note takes its counterpart's lane, and is pinned if either was. If that would move a pinned
 note, the whole return is skipped, and the cursor goes to the first such pin. One `u` undoes it all.
+
+### The practice sheet
+`w` writes the whole cycle as plain text to `kotekan-sheet.txt`, in the folder where you started the
+program. It has the rows of an 80-column screen for every 16 pulses, with the flags but not the
+pins. Print it in a fixed-width font. This is the sheet for the figure above:
+
+```text
+Two Players, One Melody: practice sheet
+Strokes in a row: 2. Widest leap: 3. Within the limits.
+
+            ╷1              ╷5
+  repeat
+  damp         x3  x4      x3      x4  x3
+ Polos      3   4   .   3   .   4   3   .
+ Melody     3   4   5   3   5   4   3   5   ↺
+ Sangsih    .   4   5   .   5   4   .   5
+  damp     x5      x4  x5      x5  x4
+  repeat
+```
+
+A folder has one sheet, which changes only when you press `w`. **That replaces the last sheet, with
+any remarks that you added to it,** so rename one that you want to keep. If something else has the
+name, such as a score, it's left alone. Whenever no sheet is written, the screen says why.
+
+`w` drops a mark, leaves the cursor where it is, and isn't a step of undo. A sheet can't be opened
+as a score.
 
 ### The file
 Every change is saved in the file within a second, and the next run carries on from it. It's plain
@@ -155,11 +182,19 @@ These hold for cycles of any length, on any keys and limits.
   read as a score exactly when it holds one, as src/grammar.stet defines that.
 - What a save or a rescue copy writes is never read as a different score, at whichever byte it's
   cut.
-- Only a save or a rescue copy writes a file, and what it writes is the score on the screen. Unless
-  you press `O`, a save doesn't replace contents that it sees and that this run hasn't itself read
-  at the start or tried to write.
+- Apart from the practice sheet, only a save or a rescue copy writes a file, and what it writes is
+  the score on the screen. Unless you press `O`, a save doesn't replace contents that it sees and
+  that this run hasn't itself read at the start or tried to write.
 - When the editor ends, a rescue copy is tried exactly if the work isn't found or saved in its file,
   and before the work is printed. It's only ever written by a call that refuses a name that's taken.
+
+**The practice sheet**
+- Writing it changes nothing in the score, and doesn't move the cursor.
+- It's made from the score on the screen. Cutting a cycle into a sheet's systems keeps every pulse,
+  once and in order. That the sheet's text then shows all of those is only tested.
+- It's written only under its own name, never for an empty cycle, and never over contents that it
+  sees, unless those are blank or begin with a sheet's title. It's reported as written only if it
+  was.
 
 ### Where the proofs stop
 - They say what's true when a function returns. They don't rule out a crash, or say how long it
@@ -168,7 +203,7 @@ These hold for cycles of any length, on any keys and limits.
   Which key gives which command, what's drawn, and that the editor opens on the score that was read,
   are only tested.
 - They take the disk and the standard library on trust. Another program's write in the instant
-  between a save's last look at the file and its replacing it can be lost.
+  between the last look at a score's file or a sheet and its replacing it can be lost.
 
 No rule rests on a check at run time.
 
@@ -186,6 +221,9 @@ No rule rests on a check at run time.
 - The mouse changes nothing, and is given back to the terminal at the end and on Ctrl-Z.
 - Which commands start, keep or drop the mark, and where they leave the cursor. That the pin which
   matching goes to is the first in the way is compared with a slow model.
+- A sheet's rows are the screen's, and read back as the melody and both parts. Only `w` writes one,
+  and that isn't a step of undo. It never takes the place of the score's file, even a missing or
+  blank one, and a power cut, a full disk or a second copy of the program doesn't spoil it.
 - The keys, the screen, the rehearsal, and long runs of undo and redo.
 - Cycles of 2,048 pulses are completed and saved by the built program, which also pastes, moves,
-  matches and saves cycles of 4,096.
+  matches and saves cycles of 4,096, and writes a sheet of that length.
