@@ -180,25 +180,28 @@ These hold for cycles of any length, on any keys and limits.
   written parts make the written melody.
 - A score that's written and read again is unchanged, with its lanes, pins and limits. A text is
   read as a score exactly when it holds one, as src/grammar.stet defines that.
-- What a save or a rescue copy writes is never read as a different score, at whichever byte it's
-  cut.
+- A saved file or a rescue copy that's cut short is never read as a different score. (One that's cut
+  to nothing starts a new score.)
 - Apart from the practice sheet, only a save or a rescue copy writes a file, and what it writes is
-  the score on the screen. Unless you press `O`, a save doesn't replace contents that it sees and
-  that this run hasn't itself read at the start or tried to write.
-- When the editor ends, a rescue copy is tried exactly if the work isn't found or saved in its file,
-  and before the work is printed. It's only ever written by a call that refuses a name that's taken.
+  the score on the screen.
+- A save looks at the file first. Unless you press `O`, it replaces only what this run opened, or
+  what this run has tried to save there.
+- If your work isn't in its file when the editor ends, a rescue copy is tried, and then the work is
+  printed. That saved work gets no copy is only tested.
+- A rescue copy never replaces anything.
 
 **The practice sheet**
 - Writing it changes nothing in the score, and doesn't move the cursor.
-- It's made from the score on the screen. Cutting a cycle into a sheet's systems keeps every pulse,
-  once and in order. That the sheet's text then shows all of those is only tested.
-- It's written only under its own name, never for an empty cycle, and never over contents that it
-  sees, unless those are blank or begin with a sheet's title. It's reported as written only if it
-  was.
+- It's made from the score on the screen, and splitting a cycle into lines of 16 keeps every pulse,
+  once and in order. What the sheet's text then shows is only tested.
+- It's written only to `kotekan-sheet.txt`, or where a link of that name leads, and never for an
+  empty cycle. It replaces a file only if that's blank or begins with a sheet's title.
+- It's reported as written only if it was. That `w` writes one whenever it can is only tested.
 
 ### Where the proofs stop
-- They say what's true when a function returns. They don't rule out a crash, or say how long it
-  takes.
+- They say what's true once a command has finished. They don't rule out a crash, or say how long it
+  takes. So they don't promise a last save or a rescue copy in the five seconds after a signal, or
+  after you close the terminal. REVIEWS.md has a case in which there was none.
 - They start from a command, and end at the parts, flags, cells and text that the program works out.
   Which key gives which command, what's drawn, and that the editor opens on the score that was read,
   are only tested.
