@@ -2,6 +2,8 @@
 import fcntl, os, pty, re, select, signal, struct, termios, time
 from pathlib import Path
 
+END_OF_FRAME = b"\x1b[?2026l"
+
 
 def wait_until(is_done):
     deadline = time.time() + 20
@@ -19,7 +21,7 @@ class Run:
                 signal.signal(number, signal.SIG_DFL)
             os.execve(os.environ["PROGRAM"], ["kotekan", path], {**os.environ, "TERM": "xterm"})
         fcntl.ioctl(self.terminal, termios.TIOCSWINSZ, struct.pack("HHHH", 24, 80, 0, 0))
-        self.output = b""
+        self.output, self.drawn, self.rows = b"", 0, [[" "] * 80 for _ in range(24)]
         self.press(b"", b"Melody")
 
     def has_shown(self, text):
@@ -30,6 +32,45 @@ class Run:
     def press(self, keys, expected):
         os.write(self.terminal, keys)
         wait_until(lambda: self.has_shown(expected))
+
+    def watch(self, seconds):
+        """Takes the output for this long. Returns False as soon as the program has ended."""
+        deadline = time.time() + seconds
+        while select.select([self.terminal], [], [], max(deadline - time.time(), 0))[0]:
+            try:
+                self.output += os.read(self.terminal, 65536)
+            except OSError:  # Linux reports the end of a terminal's output as an error.
+                return False
+            if time.time() > deadline:
+                break
+        return True
+
+    def screen(self):
+        """The last whole frame. This knows only the sequences that the program draws with."""
+        self.watch(0)
+        end = max(self.output.rfind(END_OF_FRAME), self.drawn)
+        text, self.drawn = self.output[self.drawn : end].decode(), end
+        row = column = 0
+        for numbers, command, char in re.findall(r"\x1b\[([0-?]*)([@-~])|(.)", text):
+            if command == "H":
+                row, column = (int(number) - 1 for number in (numbers or "1;1").split(";"))
+            elif command == "J":
+                self.rows = [[" "] * 80 for _ in range(24)]
+            elif command == "K":
+                self.rows[row][column:] = " " * (80 - column)
+            elif char:
+                self.rows[row][min(column, 79)] = char
+                column += 1
+        return "\n".join("".join(cells) for cells in self.rows)
+
+    def end_by(self, number):
+        """For SIGHUP, this closes the terminal."""
+        if number == signal.SIGHUP:
+            os.close(self.terminal)
+        else:
+            os.kill(self.child, number)
+            self.watch(60)
+        assert self.exit_code() == -number
 
     def exit_code(self):
         return os.waitstatus_to_exitcode(os.waitpid(self.child, 0)[1])

@@ -1,0 +1,68 @@
+#!/usr/bin/env python3
+"""Types faster than the built program can keep up, which only real time can show."""
+import os, re, signal, tempfile, time
+from pathlib import Path
+from terminals import Run, melody_in, wait_until
+
+FOLDER = os.getcwd()
+HOME, END = b"\x1b[H", b"\x1b[F"
+NOTES = list("34535435") * 512
+
+
+def open_long_cycle(path):
+    run = Run(path)
+    run.press(b"34535435" + (HOME + b"v" + END + b"yPv") * 9 + END, b"")
+    wait_until(lambda: "╷4093" in run.screen() and "Marked" not in run.screen())
+    return run
+
+
+def pulses_shown(run):
+    """After i at the end, the cursor is on pulse 4097, which the title gives with the total."""
+    found = re.search(r"Pulse 4097 of (\d+)", run.screen())
+    return int(found[1]) if found else len(NOTES)
+
+
+def rests_in(path):
+    signs = melody_in(path).split()
+    assert signs[: len(NOTES)] == NOTES and set(signs[len(NOTES) :]) <= {"."}
+    return len(signs) - len(NOTES)
+
+
+def ending_with_keys_waiting(number):
+    run = open_long_cycle("no/s.txt")
+    run.press(b"i" * 450, b"")
+    run.watch(0.5)
+
+    # The title says "Not saved", so count the rests in the melody's rows.
+    shown = "".join(re.findall(r"\n Melody(.*)", run.screen())).count(".")
+    run.end_by(number)
+    assert shown <= rests_in("kotekan-rescue/1.txt") <= 450
+
+
+def holding_a_key():
+    run = open_long_cycle("s.txt")
+    wait_until(lambda: "Saved" in run.screen())
+    start, presses = time.time(), 0
+    changes = {"screen": (0, start), "file": (0, start)}
+    while changes["screen"][0] < 300:
+        while presses < min(300, (time.time() - start) * 30):
+            presses += 1
+            run.press(b"iq" if presses == 300 else b"i", b"")
+        if not run.watch(0.02):
+            break
+        for name, rests in [("screen", pulses_shown(run) - len(NOTES)), ("file", rests_in("s.txt"))]:
+            if rests != changes[name][0]:
+                changes[name] = (rests, time.time())
+            assert time.time() - changes[name][1] < 1, f"the {name} stood still at {rests} rests"
+    run.watch(20)
+    assert run.exit_code() == 0 and rests_in("s.txt") == 300 and os.listdir() == ["s.txt"]
+
+
+signal.alarm(120)
+for check, *arguments in [
+    (ending_with_keys_waiting, signal.SIGHUP),
+    (ending_with_keys_waiting, signal.SIGTERM),
+    (holding_a_key,),
+]:
+    os.chdir(tempfile.mkdtemp(dir=FOLDER))
+    check(*arguments)
