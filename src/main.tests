@@ -769,3 +769,41 @@ test "of two runs that write a sheet at once, one wins and the other says so" wi
       == if has_first_won { samples.flagged_sheet } else { samples.figure_sheet }
   })
 }
+
+// Once the program has ended, this is what it showed last.
+fn strokes_shown(program: HostProcess) -> Int {
+  var pane = tui.Pane.new(80, 24, 0)
+  _ = pane.push(program.terminal_output().cut_text("\x1b[?1049l").0.bytes)
+  after = pane.frame(0).text().cut_text("Strokes in a row: ").1 else panic("no limit is shown")
+  after.cut(' ').0.to_int() else panic("the limit isn't a number")
+}
+
+fn strokes_in(path: Str) -> Int { (score_in(path) else Score {}).limits.strokes }
+
+// Computing takes no time here, so the slow key is w on a slow disk. Each ] counts a change.
+test "whichever keys are waiting, the screen keeps moving, and what it has shown is kept" (
+  choices: [u8; 4],
+  seconds: u8,
+) with scenarios {
+  set_time_limit(120s)
+  scenarios.run(main, autostart: false, () => {
+    (path, kept_in) =
+      each(("piece.txt", "piece.txt"), ("missing/piece.txt", "kotekan-rescue/1.txt"))
+    program = open_piece(path)
+    press(program, "345", "!5")
+    set_disk_fault(:slow(10ms))
+    others = ["7", "i", "b", "c", "v", "m", " ", "z", "\x1b[D", "\x1b[H", "\x1b[<64;20;5M"]
+    program.type_text(choices.map(choice => "{others[choice % others.size]}]w").join("").repeat(50))
+
+    for _ in 0..=seconds % 3 {
+      shown = strokes_shown(program)
+      wait(1s)
+      expect strokes_shown(program) > shown
+      if path == kept_in { expect strokes_in(path) >= shown }
+    }
+
+    if each(true, false) { close_terminal(program) } else { program.signal(:term) }
+    expect program.wait_for_exit(2s) is not none
+    expect strokes_in(kept_in) >= strokes_shown(program)
+  })
+}
