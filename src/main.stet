@@ -10,6 +10,8 @@ import terminal
 import extra/term_ui as ui
 import ./app { App }
 import ./document { Document }
+import ./editor_io { EditorIo, Keys }
+import ./keyboard { Keyboard }
 import ./notation
 import ./practice_sheet
 import ./rescue
@@ -74,17 +76,21 @@ fn write_sheet(edit state: State) {
 
 // Takes over the terminal, runs the view until it ends, and then puts the terminal back.
 fn run_on_screen(edit state: State) -> ui.Ending {
-  // The view ignores the mouse. But unless it's asked for, a terminal sends the wheel as ↑ and ↓.
-  options = ui.Options { uses_mouse: true }
-  (ending, _) = terminal.full_screen(time_to_stop, screen => with ScreenIo = screen.io() {
-    ui.run(edit state, options, (edit draft, edit provider) => with ui.View = edit provider {
-      wants_sheet = view.show(edit draft.app, draft.document.status(draft.app.score))
-      if wants_sheet { write_sheet(edit draft) }
-      autosave(edit draft)
-    })
+  (ending, _) = terminal.full_screen(time_to_stop, screen => {
+    with Keys = Keyboard.new(), ScreenIo = EditorIo { inner: screen.io() } { run_view(edit state) }
   })
 
   ending
+}
+
+fn run_view(edit state: State) -> ui.Ending {
+  // The view ignores the mouse. But unless it's asked for, a terminal sends the wheel as ↑ and ↓.
+  options = ui.Options { uses_mouse: true }
+  ui.run(edit state, options, (edit draft, edit provider) => with ui.View = edit provider {
+    wants_sheet = view.show(edit draft.app, draft.document.status(draft.app.score))
+    if wants_sheet { write_sheet(edit draft) }
+    autosave(edit draft)
+  })
 }
 
 // Returns false if the work couldn't be saved, in which case it's copied and printed.

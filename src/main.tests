@@ -438,11 +438,12 @@ test "a signal that comes while a run is ending doesn't cut off its save or its 
     (path, kept_in) =
       each(("piece.txt", "piece.txt"), ("missing/piece.txt", "kotekan-rescue/1.txt"))
     program = open_piece(path)
+    score = Score { pulses: pulses_of("3 4 5") }
     program.type_text("345")
+    wait_for_melody(program, score)
 
     // The disk is slow, so that the signal may come at any step of the writing.
     set_disk_fault(:slow(50ms))
-    score = Score { pulses: pulses_of("3 4 5") }
     end_run(program, ending, score)
     wait(Duration.from_ms(1 + Int(delay_ms)))
     program.signal(each(:term, :int, :hup, :quit))
