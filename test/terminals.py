@@ -3,6 +3,7 @@ import fcntl, os, pty, re, select, signal, struct, termios, time
 from pathlib import Path
 
 END_OF_FRAME = b"\x1b[?2026l"
+TIOCGPTN = 0x80045430  # Asks Linux for a terminal's number.
 
 
 def wait_until(is_done):
@@ -62,6 +63,12 @@ class Run:
                 self.rows[row][min(column, 79)] = char
                 column += 1
         return "\n".join("".join(cells) for cells in self.rows)
+
+    def stop_output(self):
+        """Makes the terminal take no more output, as after Ctrl-S."""
+        number = struct.unpack("I", fcntl.ioctl(self.terminal, TIOCGPTN, bytes(4)))[0]
+        self.far_end = os.open(f"/dev/pts/{number}", os.O_RDWR | os.O_NOCTTY)
+        termios.tcflow(self.far_end, termios.TCOOFF)
 
     def end_by(self, number):
         """For SIGHUP, this closes the terminal."""
