@@ -79,6 +79,9 @@ class Run:
             self.watch(60)
         assert self.exit_code() == -number
 
+    def has_ended(self):
+        return os.waitid(os.P_PID, self.child, os.WEXITED | os.WNOHANG | os.WNOWAIT) is not None
+
     def exit_code(self):
         return os.waitstatus_to_exitcode(os.waitpid(self.child, 0)[1])
 
