@@ -6,6 +6,7 @@ import colors
 import screen_io { ScreenIo }
 import tasks
 import terminal { ScreenIoProvider }
+import ./held_output
 import ./keyboard { Keyboard }
 
 pub shared port Keys = Keyboard { receive, next }
@@ -23,6 +24,11 @@ pub EditorIo is ScreenIo {
         other => return other
       }
     }
+  }
+
+  fn suspend(self) -> ScreenIo.suspend {
+    if not held_output.prepare_to_leave() or tasks.is_canceled() { return :canceled }
+    with ScreenIo = @inner { ScreenIo.suspend() }
   }
 
   // The rest are passed on.
@@ -52,10 +58,6 @@ pub EditorIo is ScreenIo {
 
   fn write(self, text: Str) {
     with ScreenIo = @inner { ScreenIo.write(text) }
-  }
-
-  fn suspend(self) -> ScreenIo.suspend {
-    with ScreenIo = @inner { ScreenIo.suspend() }
   }
 
   fn wait_for_resize(self) -> ScreenIo.wait_for_resize {

@@ -11,6 +11,7 @@ import extra/term_ui as ui
 import ./app { App }
 import ./document { Document }
 import ./editor_io { EditorIo, Keys }
+import ./held_output { Backlog, Held, HeldOutput }
 import ./keyboard { Keyboard }
 import ./notation
 import ./practice_sheet
@@ -74,15 +75,6 @@ fn write_sheet(edit state: State) {
   state.app.report_sheet(practice_sheet.write(state.app, state.document.path))
 }
 
-// Takes over the terminal, runs the view until it ends, and then puts the terminal back.
-fn run_on_screen(edit state: State) -> ui.Ending {
-  (ending, _) = terminal.full_screen(time_to_stop, screen => {
-    with Keys = Keyboard.new(), ScreenIo = EditorIo { inner: screen.io() } { run_view(edit state) }
-  })
-
-  ending
-}
-
 fn run_view(edit state: State) -> ui.Ending {
   // The view ignores the mouse. But unless it's asked for, a terminal sends the wheel as ↑ and ↓.
   options = ui.Options { uses_mouse: true }
@@ -93,29 +85,32 @@ fn run_view(edit state: State) -> ui.Ending {
   })
 }
 
-// Returns false if the work couldn't be saved, in which case it's copied and printed.
-fn save_or_rescue(edit state: State) -> Bool {
+// Work that couldn't be saved: its text, why not, and what became of its rescue copy.
+data Unsaved { text: Text, reason: Text, outcome: Text }
+
+type Kept = saved | unsaved(Unsaved)
+
+fn save_or_rescue(edit state: State) -> Kept {
   claim before Document.save(_, score, overwrites) {
     score == old state.app.score and not overwrites
   }
 
-  claim if result { state.document.status(state.app.score) == :saved } else { Console.print called }
-  claim if result { Document.check_file called }
+  claim match result {
+    :saved => state.document.status(state.app.score) == :saved and Document.check_file called
+    :unsaved(work) => notation.holds(work.text, old state.app.score)
+  }
 
   // **Work that isn't in its file** goes to a rescue copy, and no other work does.
-  claim result == rescue.save_copy never called
+  claim (result is :saved) == rescue.save_copy never called
   claim before rescue.save_copy(text) {
     notation.holds(text, old state.app.score) and notation.is_safe_to_cut(text, old state.app.score)
   }
-
-  // Printing can block or end the program if the terminal has gone, so it comes last.
-  claim before Console.print(_) { rescue.save_copy called }
 
   score = state.app.score
   state.document.check_file()
   if state.document.status(score) is not :saved { state.document.save(score) }
   reason = match state.document.status(score) {
-    :saved | :waiting => return true
+    :saved | :waiting => return :saved
     :changed_elsewhere => "something else has changed the file"
     :failed(error) => error.unquoted()
   }
@@ -125,10 +120,49 @@ fn save_or_rescue(edit state: State) -> Bool {
     "no rescue copy could be made: {error.unquoted()}"
   }
 
-  Console.print(text)
-  io.print_error("kotekan: can't save the parts, so they're printed above: {reason}")
-  io.print_error("kotekan: {outcome}")
-  false
+  :unsaved(Unsaved { text, reason, outcome })
+}
+
+fn print_unsaved(work: Unsaved) {
+  claim any held_output.send(text) returned _ { text == work.text }
+
+  // These two would block on a terminal that's stuck.
+  if not held_output.send(work.text) { return }
+  io.print_error("kotekan: can't save the parts, so they're printed above: {work.reason}")
+  io.print_error("kotekan: {work.outcome}")
+}
+
+// Neither a signal that has come nor another Ctrl-C may cut this off.
+fn keep_work(edit state: State) -> Kept {
+  as_cleanup(() => sockets.ignore_signals([:int], () => save_or_rescue(edit state)))
+}
+
+// Takes over the terminal, runs the view until it ends, and then puts the terminal back.
+fn run_on_screen(edit state: State) -> u8 {
+  // Work that isn't in its file is printed.
+  claim after save_or_rescue(_) returned :unsaved(_) { print_unsaved called }
+
+  var kept: Kept? = none
+  exit_code: u8 = terminal.full_screen(time_to_stop, screen => {
+    ending = with Keys = Keyboard.new(), ScreenIo = EditorIo { inner: screen.io() } {
+      run_view(edit state)
+    }
+
+    // This comes before anything that waits for the terminal, which may be stuck.
+    kept = keep_work(edit state)
+    _ = sockets.ignore_signals([:int], held_output.prepare_to_leave)
+    match ending {
+      :quit => u8(0)
+      :interrupted => 130  // as a shell reports Ctrl-C
+    }
+  }).0 catch e {
+    io.report(1, "kotekan: can't use the terminal: {e}")
+  }
+
+  outcome = kept else keep_work(edit state)
+  :unsaved(work) = outcome else return exit_code
+  sockets.ignore_signals([:int], () => print_unsaved(work))
+  1
 }
 
 fn main() -> u8 {
@@ -144,16 +178,7 @@ fn main() -> u8 {
   }
 
   var state = State { app: App.new(score), document }
-  signals.cancel_at_any(time_to_stop, () => {
-    exit_code: u8 = match run_on_screen(edit state) {
-      :quit => 0
-      :interrupted => 130  // as a shell reports Ctrl-C
-    } catch e {
-      io.report(1, "kotekan: can't use the terminal: {e}")
-    }
-
-    // Neither a signal that has come nor another Ctrl-C may cut this off.
-    is_saved = as_cleanup(() => sockets.ignore_signals([:int], () => save_or_rescue(edit state)))
-    if is_saved { exit_code } else { 1 }
-  })
+  with Held = Backlog.new(), Stdout = HeldOutput {} {
+    signals.cancel_at_any(time_to_stop, () => run_on_screen(edit state))
+  }
 }

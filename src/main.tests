@@ -391,7 +391,7 @@ test "closing the terminal just after quitting doesn't stop the rescue copy" wit
     set_disk_fault(:slow(50ms))
     program.type_text("q")
     wait(60ms)
-    expect has_left_screen(program)
+    expect score_in("kotekan-rescue/1.txt") is none
     close_terminal(program)
     expect program.wait_for_exit(10s) == 129
     expect score_in("kotekan-rescue/1.txt") == Score { pulses: pulses_of("3 4 5") }

@@ -63,7 +63,7 @@ def quitting_waits_for_the_terminal():
     run.stop_output()
     run.press(b"q", b"")
     wait_until(lambda: os.path.exists("kotekan-rescue/1.txt"))
-    time.sleep(6)
+    time.sleep(3)  # This is longer than it would wait after a signal.
     termios.tcflow(run.far_end, termios.TCOON)
     run.watch(20)
     printed = run.output.partition(b"\x1b[?1049l")[2]
