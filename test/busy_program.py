@@ -58,11 +58,26 @@ def holding_a_key():
     assert run.exit_code() == 0 and rests_in("s.txt") == 300 and os.listdir() == ["s.txt"]
 
 
-signal.alarm(120)
+def a_signal_during_a_slow_completion():
+    """On this melody and these limits, c takes over five seconds."""
+    melody = " ".join(["1 2 3 4 5 6 7 8 9 10 9 8 7 6 5 4 3 2"] * 1100)
+    parts = f"polos: {melody} sangsih: [.]x19800"
+    Path("s.txt").write_text(f"strokes: 32 leap: 1 melody: {melody} pinned: {parts}")
+    run = Run("s.txt")
+    Path("s.txt").write_text("my list")
+    run.press(b"", b"Not saved")
+    run.press(b"c" * 50, b"")
+    run.watch(0.3)
+    run.end_by(signal.SIGTERM)
+    assert melody_in("kotekan-rescue/1.txt") == melody
+
+
+signal.alarm(240)
 for check, *arguments in [
     (ending_with_keys_waiting, signal.SIGHUP),
     (ending_with_keys_waiting, signal.SIGTERM),
     (holding_a_key,),
+    (a_signal_during_a_slow_completion,),
 ]:
     os.chdir(tempfile.mkdtemp(dir=FOLDER))
     check(*arguments)
