@@ -808,3 +808,17 @@ test "whichever keys are waiting, the screen keeps moving, and what it has shown
     expect strokes_in(kept_in) >= strokes_shown(program)
   })
 }
+
+test "after any signal, the work is kept even if that takes many seconds" with scenarios {
+  scenarios.run(main, autostart: false, () => {
+    (path, kept_in) =
+      each(("piece.txt", "piece.txt"), ("missing/piece.txt", "kotekan-rescue/1.txt"))
+    program = open_piece(path)
+    score = Score { pulses: pulses_of("3 4 5") }
+    program.type_text("345")
+    wait_for_melody(program, score)
+    set_disk_fault(:slow(each(100ms, 2s, 10s)))
+    program.signal(each(:term, :int, :hup, :quit, :xcpu, :usr1, :alrm))
+    expect program.wait_for_exit(60s) is not none and score_in(kept_in) == score
+  })
+}
