@@ -6,6 +6,7 @@ import cli
 import io
 import screen_io { ScreenIo }
 import sockets
+import tasks
 import terminal
 import extra/term_ui as ui
 import ./app { App }
@@ -30,8 +31,9 @@ claim never uses Document.save except [autosave, save_or_rescue]
 claim never uses rescue.save_copy except [save_or_rescue]
 claim never uses practice_sheet.write except [write_sheet]
 
-// How long the program has to finish after a signal such as SIGTERM.
-const time_to_stop = 5s
+// How long the program has to finish after a signal such as SIGTERM. That includes the rest of the
+// command that it's in, and on a very long cycle a command and a save each take many seconds.
+const time_to_stop = 1m
 const save_interval = 500ms
 
 type State { app: App, document: Document }
@@ -134,7 +136,7 @@ fn print_unsaved(work: Unsaved) {
 
 // Neither a signal that has come nor another Ctrl-C may cut this off.
 fn keep_work(edit state: State) -> Kept {
-  as_cleanup(() => sockets.ignore_signals([:int], () => save_or_rescue(edit state)))
+  tasks.uncanceled(forever, () => sockets.ignore_signals([:int], () => save_or_rescue(edit state)))
 }
 
 // Takes over the terminal, runs the view until it ends, and then puts the terminal back.

@@ -9,16 +9,20 @@ const requests_to_stop: List<SignalKind> = [:term, :int, :hup, :quit, :xcpu]
 const harmless: List<SignalKind> = [:winch, :chld, :cont, :tstp]
 
 // Runs `work`, and cancels it at any signal that can be caught and would have ended the program.
-// The program then exits by that signal once main has returned, or when `grace` has run out.
+// The program then exits by that signal once main has returned. After a request to stop, it does
+// so anyway when `grace` has run out.
 pub fn cancel_at_any(grace: Duration, work: fn() -> u8) -> u8 {
   others = SignalKind.all.filter(signal => {
     signal.can_be_received and not requests_to_stop.has(signal) and not harmless.has(signal)
   })
 
   (exit_code, received) = sockets.until_signal(requests_to_stop, grace, () => {
-    sockets.receive_signals(others, queue => tasks.cancel_when(work, () => {
-      if queue.next() is some(signal) { Signals.exit_with_signal(signal) }
-    }))
+    sockets.receive_signals(others, queue => {
+      // `exit_with_signal` leaves only five seconds, so it has to wait for the work.
+      (code, other) = tasks.race(work, () => queue.next())
+      if other is some(signal) { Signals.exit_with_signal(signal) }
+      code
+    })
   })
 
   some(signal) = received else return exit_code
