@@ -822,3 +822,25 @@ test "after any signal, the work is kept even if that takes many seconds" with s
     expect program.wait_for_exit(60s) is not none and score_in(kept_in) == score
   })
 }
+
+// Types the text with a pause after its first `size` bytes.
+fn type_with_pause(program: HostProcess, text: Str, size: Size, pause: Duration) {
+  program.type_bytes(text.bytes.first_items(size))
+  wait(pause)
+  if size < text.size { program.type_bytes(text.bytes[size..]) }
+}
+
+test "a pause inside an arrow or a wheel's report makes no difference" with scenarios {
+  scenarios.run(main, autostart: false, () => {
+    program = open_piece("s.txt")
+    program.type_text("345\x1b[H")
+    (size, pause) = (each(1..11), each(70ms, 200ms, 250ms))
+    for sequence in ["\x1b[C", "\x1b[B", "\x1b[<64;20;5M"] {
+      type_with_pause(program, sequence, size, pause)
+    }
+
+    program.type_text("q")
+    expect program.wait_for_exit(2s) == 0
+    expect score_in("s.txt") == Score { pulses: pulses_of("3 4s 5") }
+  })
+}
