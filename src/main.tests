@@ -5,7 +5,7 @@ import server/scenarios {
   set_disk_fault, start_command, wait, write_file,
 }
 import ./samples { pulses_of, text_of }
-import ./score { Score }
+import ./score { Limits, Score }
 
 // The terminal, with the screen and the modes that the program has given it so far.
 fn terminal_of(program: HostProcess) -> tui.Pane {
@@ -842,5 +842,34 @@ test "a pause inside an arrow or a wheel's report makes no difference" with scen
     program.type_text("q")
     expect program.wait_for_exit(2s) == 0
     expect score_in("s.txt") == Score { pulses: pulses_of("3 4s 5") }
+  })
+}
+
+test "Esc, P and 7 together are three keys, and those that follow still work" with scenarios {
+  scenarios.run(main, autostart: false, () => {
+    program = open_piece("s.txt")
+    press(program, "345\x1b[Hvy", "Copied")
+    for keys in ["\x1bP7", "8", "9", "w", "q"] {
+      wait(333ms)
+      program.type_text(keys)
+    }
+
+    expect program.wait_for_exit(2s) == 0
+    expect score_in("s.txt") == Score { pulses: pulses_of("7 8 9 5") }
+    expect read_file(sheet_name) is some(sheet) and sheet.contains(" Melody     7   8   9   5 ")
+  })
+}
+
+test "so are Esc and the keys for the limits" with scenarios {
+  scenarios.run(main, autostart: false, () => {
+    (keys, melody, limits) = each(
+      ("\x1b]7q", "7 4 5", Limits { strokes: 3 }),
+      ("\x1b[<67q", "6 7 5", Limits { strokes: 1, leap: 2 }),
+    )
+    program = open_piece("s.txt")
+    press(program, "345\x1b[Hv", "Marked")
+    program.type_text(keys)
+    expect program.wait_for_exit(2s) == 0
+    expect score_in("s.txt") == Score { pulses: pulses_of(melody), limits }
   })
 }
