@@ -873,3 +873,74 @@ test "so are Esc and the keys for the limits" with scenarios {
     expect score_in("s.txt") == Score { pulses: pulses_of(melody), limits }
   })
 }
+
+// What a run shows and leaves, once `type_keys` has followed the same start.
+fn outcome_of(path: Str, is_marked: Bool, type_keys: fn(HostProcess)) -> (Text, Score?) {
+  program = open_piece(path)
+  press(program, "34567\x1b[Hvy{if is_marked { "" } else { "v" }}", "!7")
+  wait(1s)
+  type_keys(program)
+  wait(2s)
+  shown = screen(program)
+  program.type_text("q")
+  expect program.wait_for_exit(2s) == 0
+  (shown, score_in(path))
+}
+
+fn type_slowly(program: HostProcess, keys: [Str]) {
+  for key in keys {
+    program.type_text(key)
+    wait(500ms)
+  }
+}
+
+type Pause = u8 where it <= 250
+
+// Keys, reports of the mouse, a paste and a reply, as various terminals send them.
+const sequences = [
+  "\x1b[A", "\x1b[B", "\x1b[C", "\x1bOC", "\x1b[D", "\x1b[F", "\x1b[1~", "\x1b[2~", "\x1b[3~",
+  "\x1b[6~", "\x1bOP", "\x1b[15~", "\x1b[[A", "\x1b[1;5C", "\x1b[3$", "\x1b[<64;20;5M",
+  "\x1b[<0;7;12m", "\x1b[M`45", "\x1b[200~12x\x1b[201~", "\x1b]11;rgb:00/00/00\x1b\\", "v", "9",
+]
+
+test "whichever sequences come, pauses of up to 250 ms between their bytes change nothing" (
+  choices: [u8; 4],
+  pauses: [Pause; 5],
+  is_marked: Bool,
+) with scenarios {
+  set_time_limit(120s)
+  scenarios.run(main, autostart: false, () => {
+    keys = choices.map(choice => sequences[choice % sequences.size])
+    delayed = outcome_of("a.txt", is_marked, program => {
+      for at, byte in keys.join("").bytes {
+        program.type_bytes([byte])
+        wait(Duration.from_ms(Int(pauses[at % pauses.size])))
+      }
+    })
+
+    expect delayed == outcome_of("b.txt", is_marked, program => type_slowly(program, keys))
+  })
+}
+
+// The keys that can begin a sequence after Esc, and some that can't.
+const openers = ["[", "]", "P", "O", "_", "x", "\x7f", "\x1b[C", "\x0c"]
+
+// None of these ends a sequence that a terminal sends.
+const followers = ["0", "1", "7", "<", ">", "[", "]", "-", ".", "i", "x", "h", "m", "v", "\x1b[B"]
+
+test "whichever keys come together with Esc, they work as if they'd been typed slowly" (
+  opener: u8,
+  choices: List<u8>,
+  is_marked: Bool,
+) with scenarios {
+  set_time_limit(120s)
+  scenarios.run(main, autostart: false, () => {
+    keys = ["\x1b", openers[opener % openers.size]]
+      + choices.first_items(6).map(choice => followers[choice % followers.size])
+
+    // With no mark, Esc and the key right behind it are Alt and that key, which does nothing.
+    expected = if is_marked { keys[..] } else { keys[2..] }
+    expect outcome_of("a.txt", is_marked, program => program.type_text(keys.join("")))
+      == outcome_of("b.txt", is_marked, program => type_slowly(program, expected))
+  })
+}
