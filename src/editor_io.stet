@@ -1,7 +1,7 @@
 // Stands between the terminal and term_ui's event loop.
 //
 // That loop carries out all the keys of one read before it draws, runs a timer or notices a signal.
-// So it's never given more than one.
+// So it's given one at a time, and only once that's whole.
 import colors
 import screen_io { ScreenIo }
 import tasks
@@ -9,20 +9,27 @@ import terminal { ScreenIoProvider }
 import ./held_output
 import ./keyboard { Keyboard }
 
-pub shared port Keys = Keyboard { receive, next }
+pub shared port Keys = Keyboard { set_uses_escape, next, time_to_read, receive, note_silence }
 
 pub data EditorIo { inner: ScreenIoProvider }
 
 pub EditorIo is ScreenIo {
   fn read(self, max_bytes: Size) -> ScreenIo.read {
-    if tasks.cancel_reason() is some(reason) and reason is not :timed_out { return :canceled }
-
     loop {
-      if Keys.next() is some(key) { return :bytes(key) }
-      match with ScreenIo = @inner { ScreenIo.read(max_bytes) } {
-        :bytes(bytes) => Keys.receive(bytes)
-        other => return other
+      if Keys.time_to_read(Clock.monotonic()) is some(limit) {
+        match tasks.limit_waits(limit, () => with ScreenIo = @inner { ScreenIo.read(max_bytes) }) {
+          :bytes(bytes) => Keys.receive(bytes, Clock.monotonic())
+          :closed | :malformed => return :closed
+          :timed_out if not tasks.is_canceled() => Keys.note_silence(Clock.monotonic())
+          :timed_out | :canceled => {}
+        }
       }
+
+      // A signal comes before the keys that are waiting, but a timer takes turns with them.
+      stop = tasks.cancel_reason()
+      if stop is some(reason) and reason is not :timed_out { return :canceled }
+      if Keys.next() is some(key) { return :bytes(key) }
+      if stop is not none { return :timed_out }
     }
   }
 

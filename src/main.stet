@@ -78,12 +78,13 @@ fn write_sheet(edit state: State) {
 }
 
 fn run_view(edit state: State) -> ui.Ending {
-  // The view ignores the mouse. But unless it's asked for, a terminal sends the wheel as ↑ and ↓.
+  // The mouse is ignored. But unless it's asked for, a terminal sends the wheel as ↑ and ↓.
   options = ui.Options { uses_mouse: true }
   ui.run(edit state, options, (edit draft, edit provider) => with ui.View = edit provider {
     wants_sheet = view.show(edit draft.app, draft.document.status(draft.app.score))
     if wants_sheet { write_sheet(edit draft) }
     autosave(edit draft)
+    Keys.set_uses_escape(draft.app.passage() is not none)
   })
 }
 
@@ -146,7 +147,8 @@ fn run_on_screen(edit state: State) -> u8 {
 
   var kept: Kept? = none
   exit_code: u8 = terminal.full_screen(time_to_stop, screen => {
-    ending = with Keys = Keyboard.new(), ScreenIo = EditorIo { inner: screen.io() } {
+    ending = with Keys = Keyboard.new(Clock.monotonic()),
+        ScreenIo = EditorIo { inner: screen.io() } {
       run_view(edit state)
     }
 

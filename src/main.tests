@@ -620,13 +620,21 @@ test "q quits while a passage is marked, or right after Esc" with scenarios {
   })
 }
 
-test "O drops the mark, and still overwrites the file" with scenarios {
+test "Ctrl-C and Ctrl-Z work right after an Esc that drops the mark" with scenarios {
+  scenarios.run(main, autostart: false, () => {
+    program = open_piece()
+    program.type_text("12v\x1b{each("\x03", "\x1a")}")
+    expect becomes_true(1s, () => has_left_screen(program)) and piece_has("1 2")
+  })
+}
+
+test "O drops the mark, and still overwrites the file, even right after Esc" with scenarios {
   scenarios.run(main, autostart: false, () => {
     program = open_piece()
     write_file("piece.txt", "shopping list")
     press(program, "12v", "O overwrites it")
     expect screen(program).contains("Marked 2 to 2")
-    press(program, "O", "Saved")
+    press(program, each("O", "\x1bO"), "Saved")
     expect piece_has("1 2") and not screen(program).contains("Marked")
   })
 }
@@ -942,5 +950,29 @@ test "whichever keys come together with Esc, they work as if they'd been typed s
     expected = if is_marked { keys[..] } else { keys[2..] }
     expect outcome_of("a.txt", is_marked, program => program.type_text(keys.join("")))
       == outcome_of("b.txt", is_marked, program => type_slowly(program, expected))
+  })
+}
+
+test "Esc alone shows within half a second, and a key after that isn't taken for Alt"
+    with scenarios {
+  scenarios.run(main, autostart: false, () => {
+    program = open_piece()
+    press(program, "345v", "Marked")
+    program.type_text("\x1b")
+    wait(450ms)
+    expect not screen(program).contains("Marked")
+
+    type_with_pause(program, "\x1b6", 1, 333ms)
+    expect becomes_true(1s, () => piece_has("3 4 5 6"))
+  })
+}
+
+test "half a report from the mouse isn't typed when the terminal closes" with scenarios {
+  scenarios.run(main, autostart: false, () => {
+    program = open_at_third_pulse()
+    program.type_text("\x1b[<64;2")
+    wait(100ms)
+    end_run(program, each(:close_terminal, :end_input, :term), Score {})
+    expect program.wait_for_exit(2s) is not none and read_file("piece.txt") == half_pinned
   })
 }

@@ -108,7 +108,7 @@ fn handle(edit app: App, edit wants_sheet: Bool, event: tui.Event, system_width:
   :key(key, mods) = event else return false
   match mods {
     :plain => {}
-    // Esc and a quick second key arrive as Alt and that key.
+    // Alt and a key count as Esc and that key, even where a terminal sends them another way.
     :alt if is_marked => app.apply(:drop_mark)
     else => return false
   }

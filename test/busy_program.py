@@ -58,12 +58,16 @@ def holding_a_key():
     assert run.exit_code() == 0 and rests_in("s.txt") == 300 and os.listdir() == ["s.txt"]
 
 
-def a_signal_during_a_slow_completion():
-    """On this melody and these limits, c takes over five seconds."""
-    melody = " ".join(["1 2 3 4 5 6 7 8 9 10 9 8 7 6 5 4 3 2"] * 1100)
-    parts = f"polos: {melody} sangsih: [.]x19800"
+def open_scale(times):
+    """Opens the slowest kind of score for c, and returns the run and the melody."""
+    melody = " ".join(["1 2 3 4 5 6 7 8 9 10 9 8 7 6 5 4 3 2"] * times)
+    parts = f"polos: {melody} sangsih: [.]x{18 * times}"
     Path("s.txt").write_text(f"strokes: 32 leap: 1 melody: {melody} pinned: {parts}")
-    run = Run("s.txt")
+    return Run("s.txt"), melody
+
+
+def a_signal_during_a_slow_completion():
+    run, melody = open_scale(1100)  # One c takes over five seconds.
     Path("s.txt").write_text("my list")
     run.press(b"", b"Not saved")
     run.press(b"c" * 50, b"")
@@ -72,12 +76,24 @@ def a_signal_during_a_slow_completion():
     assert melody_in("kotekan-rescue/1.txt") == melody
 
 
+def a_report_that_ends_while_it_is_busy():
+    """The program sees the rest a second late, but the terminal paused for much less."""
+    run, melody = open_scale(227)
+    run.press(b"cc\x1b", b"")
+    run.watch(0.1)
+    run.press(b"[<64;20;5Mq", b"")
+    run.watch(60)
+    assert run.exit_code() == 0 and melody_in("s.txt") == melody
+    assert "strokes: 32\nleap: 1\n" in Path("s.txt").read_text()
+
+
 signal.alarm(240)
 for check, *arguments in [
     (ending_with_keys_waiting, signal.SIGHUP),
     (ending_with_keys_waiting, signal.SIGTERM),
     (holding_a_key,),
     (a_signal_during_a_slow_completion,),
+    (a_report_that_ends_while_it_is_busy,),
 ]:
     os.chdir(tempfile.mkdtemp(dir=FOLDER))
     check(*arguments)
