@@ -12,7 +12,8 @@ None.
    changes nothing.
 5. A part with its brackets written out is exactly the part that I made.
 6. What I saved comes back as I left it, and a file that isn't mine to replace is left alone.
-7. When a run ends, my work is in its file or in a rescue copy, unless neither can be written.
+7. When a run ends, my work is in its file or in a rescue copy, however busy the program or the
+   terminal is, unless neither can be written.
 8. A rescue copy never replaces anything.
 9. A score that the program saved never opens as a different piece because its end was cut off.
 10. Matching never changes my melody, and never moves or frees a pinned note.
@@ -21,6 +22,9 @@ None.
 13. The practice sheet shows the score that's on the screen when I press `w`: every pulse, once and
     in order.
 14. Writing the sheet never changes my melody, lanes, pins or limits.
+15. My keys are carried out once each, in order, and the mouse changes nothing. The exceptions are
+    keys still waiting at a signal or a closed terminal, Esc and one key with nothing marked, keys
+    that spell a terminal's whole sequence, and a sequence that pauses for too long.
 
 ## Other rules
 - No note is ever without a player: a new one waits, unpinned, in the polos lane. Placing a note by
@@ -36,8 +40,11 @@ None.
   parts write it as a rest.
 - Typing replaces the pulse at the cursor. A note whose key is corrected keeps its lane and its pin.
   Pasted text is ignored.
-- The wheel and clicks change nothing. The terminal is left as it was found, at the end and on
-  Ctrl-Z.
+- The terminal is left as it was found, at the end and on Ctrl-Z.
+- Ctrl-C and Ctrl-Z wait their turn behind earlier keys. All keys wait while the terminal takes no
+  output, but what has been carried out is still saved.
+- A sequence that has reached a semicolon, as the mouse's soon does, may pause for a second. One
+  that's unfinished when the run ends is dropped.
 - Completion may move any unpinned note, even if the division already fits. It prefers the fewest
   notes for both players, then the least effort, then polos on the odd-numbered pulses and sangsih
   on the others. Effort is the keys that the mallets travel in a cycle, and two more for each stroke
@@ -50,6 +57,9 @@ None.
 - Parts that break the limits are still saved, with a comment that says so.
 - A file may be edited by hand, but it's refused unless its parts make its melody. The next change
   rewrites it, without any comments that were added. A missing or blank file starts a new score.
+- The warning about comments takes the place of the line under the notes. It comes back if the
+  change is undone before it's saved. The program's own comments are the four lines of its legend
+  and the count of broken limits, wherever they stand and whatever the count.
 - Files have no end mark. The program writes the pins before the parts, so that a cut always shows,
   but it reads the headings in any order.
 - If something else changes the file, saving stops until `O` overwrites it. Any other failed save is
@@ -66,9 +76,12 @@ None.
   the end, even if nothing was typed. A file that has gone is written again at the next change, at
   `O` or at the end.
 - Ctrl-C, Ctrl-Z and signals save the work too. That's any signal that would end the program and
-  that it can catch, and the run then exits by it, with five seconds to finish. A further signal
-  doesn't cut off the last save, the rescue copy or the printing, and Ctrl-C is ignored during
-  those. After SIGXCPU the run exits with code 152, which is what a shell shows for that signal.
+  that it can catch, and the run then exits by it. A further signal doesn't cut off the last save
+  or the rescue copy, and Ctrl-C is ignored during those and the printing. After SIGXCPU the run
+  exits with code 152, which is what a shell shows for that signal.
+- At the end, the work is saved or copied before the screen is left. The run then waits for a
+  terminal that takes no output. After a signal it waits only two seconds to leave the screen, and
+  two more to print.
 - Undo doesn't reach back into an earlier run.
 
 ### Passages
@@ -79,7 +92,7 @@ None.
   brings it back. Ctrl-Z and keys that mean nothing leave it.
 - With nothing marked, `y`, `h`, `l` and `m` only ask for a passage, and Esc does nothing at all.
 - A terminal sends Alt and a key just as it sends Esc and then that key. While there's a mark, both
-  are taken as the two keys. Otherwise both are ignored.
+  are taken as the two keys. Otherwise both are ignored, if the key comes within 0.3 seconds.
 - If `h` or `l` is refused, the screen names the first pulse that can't move, and the cursor stays.
 - After a passage is deleted, the cursor is where its first pulse was, whichever way it was marked.
 - Undo leaves the copy alone. After `P`, the cursor is on the last new pulse. A `P` that's refused
