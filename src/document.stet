@@ -15,6 +15,8 @@ pub type Document {
   last_check: SaveStatus = :saved,
   // What the file may hold if nobody else has touched it. A save that failed may still have landed.
   own_texts: List<Text>,
+  // Whether the file was opened with comments of the composer's, and hasn't been saved since.
+  has_added_comments: Bool,
 }
 
 // A file that's missing or blank begins a new score, and isn't written until that changes.
@@ -32,10 +34,16 @@ pub fn Document.open(path: Path) -> (Document, Score) {
 
   text = io.read_text(path) catch io.Error { reason: :missing, .. } { "" }
   score = if text.is_blank() { Score {} } else { notation.read(text) }
-  (Document { path, score, own_texts: [text] }, score)
+  has_added_comments = notation.has_added_comments(text)
+  (Document { path, score, own_texts: [text], has_added_comments }, score)
 }
 
 pub fn Document.needs_save(self, score: Score) -> Bool { @last_save != :saved or score != @score }
+
+// Whether the next change will drop comments from the file.
+pub fn Document.has_comments_to_lose(self, score: Score) -> Bool {
+  @has_added_comments and not @needs_save(score)
+}
 
 pub fn Document.status(self, score: Score) -> SaveStatus {
   claim (result == :saved) == (@last_save == :saved and @last_check == :saved and score == @score)
@@ -97,6 +105,7 @@ pub fn Document.save(edit self, score: Score, overwrites: Bool = false) {
   @score = score
   @last_save = :saved
   @last_check = :saved
+  @has_added_comments = false
 }
 
 fn Document.replace_file(edit self, text: Str, overwrites: Bool) {

@@ -81,7 +81,9 @@ fn run_view(edit state: State) -> ui.Ending {
   // The mouse is ignored. But unless it's asked for, a terminal sends the wheel as ↑ and ↓.
   options = ui.Options { uses_mouse: true }
   ui.run(edit state, options, (edit draft, edit provider) => with ui.View = edit provider {
-    wants_sheet = view.show(edit draft.app, draft.document.status(draft.app.score))
+    status = draft.document.status(draft.app.score)
+    has_comments_to_lose = draft.document.has_comments_to_lose(draft.app.score)
+    wants_sheet = view.show(edit draft.app, status, has_comments_to_lose)
     if wants_sheet { write_sheet(edit draft) }
     autosave(edit draft)
     Keys.set_uses_escape(draft.app.passage() is not none)

@@ -976,3 +976,71 @@ test "half a report from the mouse isn't typed when the terminal closes" with sc
     expect program.wait_for_exit(2s) is not none and read_file("piece.txt") == half_pinned
   })
 }
+
+const comment_warning = "The next change will drop the comments that you added to this file."
+
+const commented_piece = """
+  # Telu, for Friday
+  strokes: 2
+  leap: 3
+  melody: 3 4 5 3
+  pinned:
+  polos: 3 . 5 .
+  sangsih: . 4 . 3
+
+  """
+
+test "the screen warns of an added comment for as long as nothing changes" with scenarios {
+  scenarios.run(main, autostart: false, () => {
+    bare = commented_piece.trim_prefix("# Telu, for Friday\n")
+    text = each(commented_piece, bare.replace("5 3\n", "5 3 # slowly\n"))
+    write_file("piece.txt", text)
+    program = open_piece()
+    for (keys, shown) in [
+      ("", "Saved"),
+      ("\x1b[C", "Pulse 2"),
+      ("vy", "Copied"),
+      ("uw", "sheet was"),
+    ] {
+      press(program, keys, shown)
+      wait(1s)
+      expect screen(program).contains(comment_warning)
+    }
+
+    program.type_text("q")
+    expect program.wait_for_exit(2s) == 0 and read_file("piece.txt") == text
+  })
+}
+
+test "the next change drops the comment and the warning, for good" with scenarios {
+  scenarios.run(main, autostart: false, () => {
+    write_file("piece.txt", commented_piece)
+    program = open_piece()
+    press(program, "]", "Strokes in a row: 3")
+    expect not screen(program).contains("comment")
+    expect becomes_true(1s, () => piece_has("strokes: 3") and not piece_has("Telu"))
+    expect not screen(open_piece()).contains("comment")
+
+    press(program, "u", "Strokes in a row: 2")
+    wait(1s)
+    expect not screen(program).contains("comment")
+  })
+}
+
+test "a change that's undone before it's saved leaves the comment, and the warning" with scenarios {
+  scenarios.run(main, autostart: false, () => {
+    write_file("piece.txt", commented_piece)
+    program = open_piece()
+    program.type_text("]u")
+    wait(1s)
+    expect screen(program).contains(comment_warning) and read_file("piece.txt") == commented_piece
+  })
+}
+
+test "the program's own comment about broken limits brings no warning" with scenarios {
+  scenarios.run(main, autostart: false, () => {
+    open_piece().type_text("3453q")
+    expect becomes_true(1s, () => piece_has("# These limits are broken on 4 pulses."))
+    expect not screen(open_piece()).contains("comment")
+  })
+}

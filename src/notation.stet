@@ -50,9 +50,7 @@ pub fn write(score: Score) -> Text {
   add_number(edit file, :strokes, score.limits.strokes)
   add_number(edit file, :leap, score.limits.leap)
   flagged = limits.flagged_pulses(score).size
-  if flagged > 0 {
-    file.add_comment("These limits are broken on {flagged.with_noun("pulse", "pulses")}.")
-  }
+  if flagged > 0 { file.add_comment(broken_limits_comment(flagged)) }
 
   add_section(edit file, :melody, [write_melody(score.pulses)])
   add_section(edit file, :pinned, [write_pins(score.pulses)])
@@ -64,6 +62,23 @@ pub fn write(score: Score) -> Text {
   prove holds(file.text, score)
   proof ends_safely(file.text, score)
   file.text
+}
+
+fn broken_limits_comment(flagged: Size) -> Text {
+  "These limits are broken on {flagged.with_noun("pulse", "pulses")}."
+}
+
+// Whether the text has a comment that `write` never writes, and that a save would therefore drop.
+pub fn has_added_comments(text: Str) -> Bool {
+  page.read_comments(text).any(comment => not is_own_comment(comment))
+}
+
+fn is_own_comment(comment: Str) -> Bool {
+  legend.lines().has(comment) or comment.words().any(word => {
+    count = word.replace(",", "").to_int() else return false
+    flagged = Size.of(count) else return false
+    comment == broken_limits_comment(flagged)
+  })
 }
 
 // **Saving.** A score comes back exactly as it was.

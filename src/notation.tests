@@ -118,3 +118,22 @@ test problem_after {
   "6 7", "6 9"                     => "\"9\" doesn't belong under pinned"
   "6 7", "6 0"                     => "\"0\" doesn't belong under pinned"
 }
+
+test "a saved file has no added comment, whatever an editor does to its line ends" (score: Score) {
+  text = write(score)
+  expect not has_added_comments(text)
+  expect not has_added_comments("\u{feff}{text.replace("\n", " \r\n")}")
+}
+
+test "nor has one with thousands of flags" {
+  text = write(Score { pulses: pulses_of("3 4").repeat(600) })
+  expect text.contains("broken on 1,200 pulses") and not has_added_comments(text)
+}
+
+test "a remark at the end of any line counts as added, even within the program's own comments" {
+  lines = write(Score { pulses: pulses_of("3 4 5 3") }).lines().map(line => "{line}")
+  at = each(0..lines.size)
+  var annotated = lines
+  annotated[at].add(each(" # slowly", "#", " # These limits are broken on purpose."))
+  expect has_added_comments(annotated.join("\n"))
+}

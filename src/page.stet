@@ -34,6 +34,11 @@ pub fn read_words(text: Str) -> List<Str> {
   words
 }
 
+// What follows the # on each line that has one.
+pub fn read_comments(text: Str) -> List<Str> {
+  text.lines().filter_map(line => (try line.cut('#').1).trim())
+}
+
 // It's read back as one word.
 pub spec fn is_word(word: [u8]) -> Bool {
   word.size > 0 and every byte in word { ' ' < byte <= '~' and byte != '#' }

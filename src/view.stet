@@ -66,13 +66,23 @@ const passage_keys = [
 
 // This runs again after every key or timer, so the state changes only inside a handler. It returns
 // true once for each press of w, and leaves writing the sheet to its caller.
-pub fn show(edit app: App, saving: SaveStatus) -> Bool {
+pub fn show(edit app: App, saving: SaveStatus, has_comments_to_lose: Bool = false) -> Bool {
   var wants_sheet = false
   ui.with_size((columns, _) => {
     title_line(app, saving)
     limits_line(app.score)
     ui.canvas((edit frame) => sheet.draw(edit frame, app))
-    ui.separator()
+
+    // A row of its own would leave no room for a second system at 80 by 24.
+    if has_comments_to_lose {
+      ui.label(
+        " The next change will drop the comments that you added to this file.",
+        style: warning,
+      )
+    } else {
+      ui.separator()
+    }
+
     ui.canvas(height: :fixed(2), (edit frame) => instruments.draw(edit frame, app))
 
     // If both players break a limit, the second needs a line too, and takes one from the help.

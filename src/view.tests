@@ -512,3 +512,15 @@ test "the help shows w at 80 by 24, and all its other keys too" {
   expect says_after("12v", "u undo w sheet q quit")
   expect frame_after("12", (100, 24)).text().contains("Space rehearse  w sheet  q quit")
 }
+
+test "at 80 by 24, the warning about comments is whole, and hides only the separator" {
+  var app = app_after("{"12".repeat(16)}{each("", "v", "c")}"), session = ui.Session.new((80, 24))
+  usual = render(edit session, edit app).text()
+  warned = session.render((edit provider) => with ui.View = edit provider {
+    _ = show(edit app, :saved, has_comments_to_lose: true)
+  })
+
+  message = " The next change will drop the comments that you added to this file."
+  expect warned.text() == usual.replace("\n{"─".repeat(80)}\n", "\n{message}\n")
+  expect warned.text().contains(message)
+}
