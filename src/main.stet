@@ -145,7 +145,7 @@ fn keep_work(edit state: State) -> Kept {
 // Takes over the terminal, runs the view until it ends, and then puts the terminal back.
 fn run_on_screen(edit state: State) -> u8 {
   // Work that isn't in its file is printed.
-  claim after save_or_rescue(_) returned :unsaved(_) { print_unsaved called }
+  claim after save_or_rescue(_) returned :unsaved(work) { print_unsaved(work) called }
 
   var kept: Kept? = none
   exit_code: u8 = terminal.full_screen(time_to_stop, screen => {
@@ -156,7 +156,7 @@ fn run_on_screen(edit state: State) -> u8 {
 
     // This comes before anything that waits for the terminal, which may be stuck.
     kept = keep_work(edit state)
-    _ = sockets.ignore_signals([:int], held_output.prepare_to_leave)
+    _ = held_output.prepare_to_leave()
     match ending {
       :quit => u8(0)
       :interrupted => 130  // as a shell reports Ctrl-C

@@ -18,7 +18,6 @@ def unread(run):
 
 def stopped_while_suspended(run):
     run.press(b"\x1a", b"\x1b[?1049l")
-    time.sleep(0.1)
     run.stop_output()
     os.kill(run.child, signal.SIGCONT)
 
@@ -27,12 +26,13 @@ BLOCKS = [stopped, unread, stopped_while_suspended]
 
 # What comes next. All but the first give the program something to write.
 EVENTS = [b"", b"\x1b[H", b"q", b"\x03", b"\x1a", signal.SIGWINCH, signal.SIGCONT]
+ENDINGS = [signal.SIGTERM, signal.SIGINT, signal.SIGUSR1, signal.SIGHUP]
 
 
 def a_signal_keeps_the_work():
     """The runs go side by side, since each waits a while for its terminal."""
     runs = {}
-    for case in itertools.product(BLOCKS, EVENTS, [signal.SIGTERM, signal.SIGUSR1]):
+    for case in itertools.product(BLOCKS, EVENTS, ENDINGS):
         os.chdir(tempfile.mkdtemp(dir=FOLDER))
         runs[case] = (Run("no/s.txt"), Path.cwd() / "kotekan-rescue")
         runs[case][0].press(b"345", b"")
@@ -49,7 +49,10 @@ def a_signal_keeps_the_work():
 
     time.sleep(1)
     for (_, _, number), (run, _) in runs.items():
-        os.kill(run.child, number)
+        if number == signal.SIGHUP:
+            os.close(run.terminal)
+        else:
+            os.kill(run.child, number)
     for case, (run, rescue) in runs.items():
         wait_until(run.has_ended)
         assert run.exit_code() == -case[2] and os.listdir(rescue) == ["1.txt"], case
