@@ -45,6 +45,23 @@ both, and `c` to complete the rest:
 
 The mouse does nothing here. To select text, most terminals need you to hold Shift.
 
+### Fast typing and poor connections
+If you type faster than the program can work, your keys wait and are carried out in order, while
+the screen and the file keep up with them. Only a signal or closing the terminal drops those that
+are still waiting.
+
+A terminal sends an arrow or the wheel as Esc and some more characters. **A pause of under 0.3
+seconds anywhere among them makes no difference.** After a longer one they may be taken as typing,
+which `u` undoes. So Esc alone takes 0.3 seconds to show, and of keys that come within that time:
+
+- With a passage marked, Esc drops the mark, and the keys work as usual.
+- With nothing marked, Esc and the one key behind it are ignored, since that's how Alt is sent.
+- If they spell a whole sequence of some terminal's, they're taken as that. Among the editor's keys,
+  that's Esc `[` and then `b`, `c`, `O`, `P`, `0n` or `27u`, or Esc `O` and then `P`, a number and
+  `P`, or most small letters.
+
+Keys that you type during one slow `c` count as having come together.
+
 ### Working on passages
 Divide a figure once, and then repeat it or match its returns. In a new file, type `34535435`, and
 divide it with Home, ↑ → `b` → ↓ → ↑ → ↓ → `b` → ↑ → ↓. Then:
@@ -115,6 +132,12 @@ sangsih:
   [. 4 5 . . 5 . 4]x2
 ```
 
+One slow `c` can hold a save up until it has finished, which takes a second or two on the hardest
+cycles of 4,096 pulses. On a cycle of more than about 10,000 pulses, any change or save is that slow.
+
+**The next change rewrites the file without any comments that you've added** after a `#`. If a file
+has one when you open it, the screen warns you until that change. Quitting first leaves it as it was.
+
 If a saved file is cut short, it's refused, or else opens as the very same score. One that's cut to
 nothing starts a new score. **A file that was written by hand, or saved by an earlier version, can't
 be checked in this way.** If it ends with its pins, a cut can lose or change them with no warning,
@@ -129,9 +152,12 @@ score, so open it, or move it to where you want it:
     tmp/kotekan kotekan-rescue/1.txt
 
 The work is printed too, and the closing message names the copy, or says that none could be made.
-There's no copy after a crash, a power cut or `kill -9`. After any other signal the program has five
-seconds, so it may make none if the disk is stuck, if a terminal that's still open has stopped
-taking output, or if the score has tens of thousands of pulses.
+The copy comes first, so it's made even if the terminal has stopped taking output. If a signal ends
+such a run, nothing may be printed, and the terminal may need `reset`.
+
+There's no copy after a crash, a power cut, `kill -9`, or a second `kill -INT` during one slow
+command. After any other signal the program has at least a minute to finish the key that it's on and
+to keep your work. That may be too little if the disk is stuck, or on some 100,000 pulses.
 
 ## What's proved
 These hold for cycles of any length, on any keys and limits.
@@ -187,7 +213,7 @@ These hold for cycles of any length, on any keys and limits.
 - A save looks at the file first. Unless you press `O`, it replaces only what this run opened, or
   what this run has tried to save there.
 - If your work isn't in its file when the editor ends, a rescue copy is tried, and then the work is
-  printed. That saved work gets no copy is only tested.
+  passed on for printing. That it's printed, and that saved work gets no copy, are only tested.
 - A rescue copy never replaces anything.
 
 **The practice sheet**
@@ -200,8 +226,8 @@ These hold for cycles of any length, on any keys and limits.
 
 ### Where the proofs stop
 - They say what's true once a command has finished. They don't rule out a crash, or say how long it
-  takes. So they don't promise a last save or a rescue copy in the five seconds after a signal, or
-  after you close the terminal. REVIEWS.md has a case in which there was none.
+  takes. So they don't promise a last save or a rescue copy in the minute after a signal, or after
+  you close the terminal.
 - They start from a command, and end at the parts, flags, cells and text that the program works out.
   Which key gives which command, what's drawn, and that the editor opens on the score that was read,
   are only tested.
@@ -219,6 +245,11 @@ No rule rests on a check at run time.
 - If the file is replaced or removed, the screen stops saying "Saved" within a second.
 - After `q`, Ctrl-C, a signal or closing the terminal, the work is in its file, or else in a rescue
   copy under the first free name. Runs that end together each get their own.
+- With keys waiting, the screen keeps moving, and what it has shown is saved or copied. That's tried
+  in the built program on 4,096 pulses, and with a signal during a `c` on 19,800.
+- The rescue copy is made on a terminal that has stopped taking output, or isn't being read.
+- Keys are carried out once each and in order, with pauses inside their sequences or right after Esc.
+- The warning about comments.
 - A file that's refused is left alone, with exit code 1.
 - How the file is laid out in lines, its comments, and the reason that's given for refusing one.
 - The mouse changes nothing, and is given back to the terminal at the end and on Ctrl-Z.

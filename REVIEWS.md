@@ -1,4 +1,6 @@
 # Reviews
+The two bugs below have since been fixed. So have the stopped terminal and the delayed arrow, and
+there's now a warning before comments are dropped.
 
 ## 2027-01-08, at 4b36615
 One bug was found, in the program that `stet build` makes, run on a terminal of 80 by 24.
