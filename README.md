@@ -133,10 +133,10 @@ sangsih:
 ```
 
 One slow `c` can hold a save up until it has finished, which takes a second or two on the hardest
-cycles of 4,096 pulses. On a cycle of more than about 10,000 pulses, any change or save is that slow.
+cycles of 4,096 pulses. Beyond about 10,000 pulses, any change can take over a second to be saved.
 
 **The next change rewrites the file without any comments that you've added** after a `#`. If a file
-has one when you open it, the screen warns you until that change. Quitting first leaves it as it was.
+has one when you open it, the screen warns you until that change. Quit first, and it's untouched.
 
 If a saved file is cut short, it's refused, or else opens as the very same score. One that's cut to
 nothing starts a new score. **A file that was written by hand, or saved by an earlier version, can't
@@ -248,7 +248,7 @@ No rule rests on a check at run time.
 - With keys waiting, the screen keeps moving, and what it has shown is saved or copied. That's tried
   in the built program on 4,096 pulses, and with a signal during a `c` on 19,800.
 - The rescue copy is made on a terminal that has stopped taking output, or isn't being read.
-- Keys are carried out once each and in order, with pauses inside their sequences or right after Esc.
+- Keys are carried out once each and in order, even with a pause inside one, or right after Esc.
 - The warning about comments.
 - A file that's refused is left alone, with exit code 1.
 - How the file is laid out in lines, its comments, and the reason that's given for refusing one.
