@@ -933,8 +933,9 @@ test "whichever sequences come, pauses of up to 250 ms between their bytes chang
 // The keys that can begin a sequence after Esc, and some that can't.
 const openers = ["[", "]", "P", "O", "_", "x", "\x7f", "\x1b[C", "\x0c"]
 
-// None of these ends a sequence that a terminal sends.
+// These end no sequence that a terminal sends, apart from the keypad's below.
 const followers = ["0", "1", "7", "<", ">", "[", "]", "-", ".", "i", "x", "h", "m", "v", "\x1b[B"]
+const keypad = ["\x1bOm", "\x1bOv", "\x1bOx"]
 
 test "whichever keys come together with Esc, they work as if they'd been typed slowly" (
   opener: u8,
@@ -947,9 +948,17 @@ test "whichever keys come together with Esc, they work as if they'd been typed s
       + choices.first_items(6).map(choice => followers[choice % followers.size])
 
     // With no mark, Esc and the key right behind it are Alt and that key, which does nothing.
-    expected = if is_marked { keys[..] } else { keys[2..] }
+    is_keypad = keypad.has(keys.first_items(3).join(""))
+    expected = if is_keypad { keys[3..] } else if is_marked { keys[..] } else { keys[2..] }
     expect outcome_of("a.txt", is_marked, program => program.type_text(keys.join("")))
       == outcome_of("b.txt", is_marked, program => type_slowly(program, expected))
+  })
+}
+
+test "Esc, O and a letter that spell a key of the keypad are taken as that" with scenarios {
+  scenarios.run(main, autostart: false, () => {
+    program = open_piece()
+    press(program, "345v{keypad.join("")}\x1b[H", "Marked 1 to 3")
   })
 }
 
