@@ -800,7 +800,7 @@ test "whichever keys are waiting, the screen keeps moving, and what it has shown
       each(("piece.txt", "piece.txt"), ("missing/piece.txt", "kotekan-rescue/1.txt"))
     program = open_piece(path)
     press(program, "345", "!5")
-    set_disk_fault(:slow(10ms))
+    set_disk_fault(:slow(40ms))
     others = ["7", "i", "b", "c", "v", "m", " ", "z", "\x1b[D", "\x1b[H", "\x1b[<64;20;5M"]
     program.type_text(choices.map(choice => "{others[choice % others.size]}]w").join("").repeat(50))
 
