@@ -4,40 +4,18 @@ import server/scenarios {
   HostProcess, becomes_true, main_host, read_file, read_file_bytes, remove_file, run_command,
   set_disk_fault, start_command, wait, write_file,
 }
-import ./samples { pulses_of, text_of }
+import ./samples { pulses_of }
+import ./scenes/helpers {
+  Ending, Other, Step, all_files, close_terminal, contents_of, end_run, half_pinned,
+  has_left_screen, has_printed, open_at_third_pulse, open_piece, piece_has, piece_opens_as, play,
+  press, score_in, screen, take_steps, terminal_of, wait_for_melody,
+}
 import ./score { Limits, Score }
 
-// The terminal, with the screen and the modes that the program has given it so far.
-fn terminal_of(program: HostProcess) -> tui.Pane {
-  var pane = tui.Pane.new(80, 24, 0)
-  _ = pane.push(program.terminal_output().bytes)
-  pane
-}
+with scenarios
 
-fn screen(program: HostProcess) -> Text { terminal_of(program).frame(0).text() }
-
-// Types the keys, and waits for the screen to show the text.
-fn press(program: HostProcess, keys: Str, expected: Str) {
-  program.type_text(keys)
-  expect becomes_true(2s, () => screen(program).contains(expected))
-}
-
-fn open_piece(path: Str = "piece.txt") -> HostProcess {
-  program = start_command(path, has_terminal: true)
-  press(program, "", "Melody")
-  program
-}
-
-fn has_left_screen(program: HostProcess) -> Bool {
-  program.terminal_output().contains("\x1b[?1049l")
-}
-
-fn piece_has(text: Str) -> Bool {
-  read_file("piece.txt") is some(saved) and saved.contains(text)
-}
-
-test "the parts are saved on quitting, and the work carries on from them" with scenarios {
-  scenarios.run(main, autostart: false, () => {
+test "the parts are saved on quitting, and the work carries on from them" {
+  play(() => {
     first = open_piece()
     first.type_text("5454\x1b[H\x1b[B]cq")
     expect first.wait_for_exit(2s) == 0 and has_left_screen(first)
@@ -48,23 +26,23 @@ test "the parts are saved on quitting, and the work carries on from them" with s
   })
 }
 
-test "the work is saved within a second, without quitting" with scenarios {
-  scenarios.run(main, autostart: false, () => {
+test "the work is saved within a second, without quitting" {
+  play(() => {
     open_piece().type_text("123")
     expect becomes_true(1s, () => piece_has("1 2 3"))
   })
 }
 
-test "the last keys are saved after Ctrl-C, which isn't a success" with scenarios {
-  scenarios.run(main, autostart: false, () => {
+test "the last keys are saved after Ctrl-C, which isn't a success" {
+  play(() => {
     program = open_piece()
     program.type_text("12\x03")
     expect program.wait_for_exit(2s) == 130 and piece_has("1 2")
   })
 }
 
-test "the last keys are saved before Ctrl-Z suspends the program" with scenarios {
-  scenarios.run(main, autostart: false, () => {
+test "the last keys are saved before Ctrl-Z suspends the program" {
+  play(() => {
     program = open_piece()
     program.type_text("12\x1a")
     expect becomes_true(1s, () => has_left_screen(program))
@@ -72,8 +50,8 @@ test "the last keys are saved before Ctrl-Z suspends the program" with scenarios
   })
 }
 
-test "no control key keeps a change out of the file for a second" with scenarios {
-  scenarios.run(main, autostart: false, () => {
+test "no control key keeps a change out of the file for a second" {
+  play(() => {
     program = open_piece()
 
     // After Home, even Ctrl-H deletes nothing.
@@ -83,8 +61,8 @@ test "no control key keeps a change out of the file for a second" with scenarios
   })
 }
 
-test "the last keys are saved after a signal" with scenarios {
-  scenarios.run(main, autostart: false, () => {
+test "the last keys are saved after a signal" {
+  play(() => {
     program = open_piece()
     press(program, "12", "Saving")
     program.signal(each(:term, :hup))
@@ -92,8 +70,8 @@ test "the last keys are saved after a signal" with scenarios {
   })
 }
 
-test "looking at a file doesn't rewrite it" with scenarios {
-  scenarios.run(main, autostart: false, () => {
+test "looking at a file doesn't rewrite it" {
+  play(() => {
     by_hand = "strokes: 2 leap: 3 melody: 1 . polos: 1 . sangsih: . . pinned: # mine"
     write_file("piece.txt", by_hand)
     program = open_piece()
@@ -102,8 +80,8 @@ test "looking at a file doesn't rewrite it" with scenarios {
   })
 }
 
-test "nor does it once something else has taken the file away and put it back" with scenarios {
-  scenarios.run(main, autostart: false, () => {
+test "nor does it once something else has taken the file away and put it back" {
+  play(() => {
     by_hand = "strokes: 2 leap: 3 melody: 1 . polos: 1 . sangsih: . . pinned: # mine"
     write_file("piece.txt", by_hand)
     program = open_piece()
@@ -117,8 +95,8 @@ test "nor does it once something else has taken the file away and put it back" w
   })
 }
 
-test "a file that isn't a score is left alone" with scenarios {
-  scenarios.run(main, autostart: false, () => {
+test "a file that isn't a score is left alone" {
+  play(() => {
     write_file("piece.txt", "shopping list")
     result = run_command("piece.txt")
     expect result.exit_code == 1 and result.stderr.contains("isn't a valid score")
@@ -126,8 +104,8 @@ test "a file that isn't a score is left alone" with scenarios {
   })
 }
 
-test "so is one that can't be read" with scenarios {
-  scenarios.run(main, autostart: false, () => {
+test "so is one that can't be read" {
+  play(() => {
     picture: List<u8> = [0xff, 0xd8, 0xff]
     write_file("piece.txt", picture)
     result = run_command("piece.txt")
@@ -136,8 +114,8 @@ test "so is one that can't be read" with scenarios {
   })
 }
 
-test "quitting doesn't overwrite someone else's change, and prints the work" with scenarios {
-  scenarios.run(main, autostart: false, () => {
+test "quitting doesn't overwrite someone else's change, and prints the work" {
+  play(() => {
     program = open_piece()
     write_file("piece.txt", "shopping list")
     program.type_text("789q")
@@ -147,8 +125,8 @@ test "quitting doesn't overwrite someone else's change, and prints the work" wit
   })
 }
 
-test "saved work that something else has replaced is printed at the end" with scenarios {
-  scenarios.run(main, autostart: false, () => {
+test "saved work that something else has replaced is printed at the end" {
+  play(() => {
     program = open_piece()
     program.type_text("789")
     expect becomes_true(1s, () => piece_has("7 8 9"))
@@ -159,8 +137,8 @@ test "saved work that something else has replaced is printed at the end" with sc
   })
 }
 
-test "saved work whose file has gone is shown as unsaved, and written at the end" with scenarios {
-  scenarios.run(main, autostart: false, () => {
+test "saved work whose file has gone is shown as unsaved, and written at the end" {
+  play(() => {
     program = open_piece()
     program.type_text("789")
     expect becomes_true(1s, () => piece_has("7 8 9"))
@@ -171,58 +149,11 @@ test "saved work whose file has gone is shown as unsaved, and written at the end
   })
 }
 
-// What the composer or another program may do while the piece is open.
-type Step = type_note | overwrite | pause | remove | annotate | cut_short(u8) | put(Other)
-type Other = text | picture | another_score
-
-fn piece_opens_as(score: Score) -> Bool {
-  bytes = read_file_bytes("piece.txt") else []
-  text = bytes.utf8() else return false
-  if text.is_blank() {
-    score == Score {}
-  } else {
-    (notation.read(text) == score) catch _ { false }
-  }
-}
-
-fn contents_of(other: Other) -> List<u8> {
-  match other {
-    :text => copy "shopping list".bytes
-    :picture => [0xff, 0xd8, 0xff]
-    :another_score => notation.write(Score { pulses: pulses_of("1 2s") }).into_bytes()
-  }
-}
-
-// Returns the score that's then on the screen.
-fn take_steps(program: HostProcess, steps: [Step]) -> Score {
-  var score = Score {}
-  for step in steps.first_items(12) {
-    bytes = read_file_bytes("piece.txt") else []
-    match step {
-      :type_note => {
-        program.type_text("7")
-        score.pulses += pulses_of("7")
-      }
-      :overwrite => program.type_text("O")
-      :pause => {
-        wait(1s)
-        expect screen(program).contains("Saved") == piece_opens_as(score)
-      }
-      :remove => if read_file_bytes("piece.txt") is not none { remove_file("piece.txt") }
-      :annotate => write_file("piece.txt", concat([bytes, "# a remark\n"]))
-      :cut_short(size) => write_file("piece.txt", bytes.first_items(size))
-      :put(other) => write_file("piece.txt", contents_of(other))
-    }
-  }
-
-  score
-}
-
 test "whatever happens to the file, Saved is true, and the work ends up there or printed" (
   steps: List<Step>,
-) with scenarios {
+) {
   set_time_limit(120s)
-  scenarios.run(main, autostart: false, () => {
+  play(() => {
     program = open_piece()
     score = take_steps(program, steps)
     program.type_text("q")
@@ -231,8 +162,8 @@ test "whatever happens to the file, Saved is true, and the work ends up there or
   })
 }
 
-test "O brings back saved work that something else has replaced" with scenarios {
-  scenarios.run(main, autostart: false, () => {
+test "O brings back saved work that something else has replaced" {
+  play(() => {
     program = open_piece()
     program.type_text("789")
     expect becomes_true(1s, () => piece_has("7 8 9"))
@@ -243,8 +174,8 @@ test "O brings back saved work that something else has replaced" with scenarios 
   })
 }
 
-test "a save that failed is tried again, with no key pressed" with scenarios {
-  scenarios.run(main, autostart: false, () => {
+test "a save that failed is tried again, with no key pressed" {
+  play(() => {
     program = open_piece()
     set_disk_fault(:full)
     press(program, "789", "Not saved")
@@ -253,16 +184,16 @@ test "a save that failed is tried again, with no key pressed" with scenarios {
   })
 }
 
-test "the screen says why a save failed, however long the file's name is" with scenarios {
-  scenarios.run(main, autostart: false, () => {
+test "the screen says why a save failed, however long the file's name is" {
+  play(() => {
     program = start_command("{"a".repeat(each(1, 60, 200))}/piece.txt", has_terminal: true)
     press(program, "", "Melody")
     press(program, "789", "no such file or folder")
   })
 }
 
-test "of two copies that save at once, one wins and the other asks" with scenarios {
-  scenarios.run(main, autostart: false, () => {
+test "of two copies that save at once, one wins and the other asks" {
+  play(() => {
     (first, second) = (open_piece(), open_piece())
     first.type_text("11")
     second.type_text("22")
@@ -278,8 +209,8 @@ test "of two copies that save at once, one wins and the other asks" with scenari
   })
 }
 
-test "work that can't be saved is printed at the end" with scenarios {
-  scenarios.run(main, autostart: false, () => {
+test "work that can't be saved is printed at the end" {
+  play(() => {
     program = open_piece()
     set_disk_fault(:full)
     press(program, "789", "Not saved")
@@ -288,23 +219,15 @@ test "work that can't be saved is printed at the end" with scenarios {
   })
 }
 
-test "it says so if there's no terminal" with scenarios {
-  scenarios.run(main, autostart: false, () => {
+test "it says so if there's no terminal" {
+  play(() => {
     result = run_command("piece.txt")
     expect result.exit_code == 1 and result.stderr.contains("can't use the terminal")
     expect read_file("piece.txt") is none
   })
 }
 
-fn score_in(path: Str) -> Score? {
-  some(notation.read(try read_file(path))) catch _ { none }
-}
-
 fn has_rescue_folder() -> Bool { main_host().run_function(() => io.exists("kotekan-rescue")) }
-
-fn has_printed(program: HostProcess, score: Score) -> Bool {
-  program.terminal_output().replace("\r\n", "\n").contains(notation.write(score))
-}
 
 // Leaves eight notes on the screen, and someone else's text in the file.
 fn open_replaced_piece() -> HostProcess {
@@ -316,14 +239,8 @@ fn open_replaced_piece() -> HostProcess {
   program
 }
 
-// This is as near as a simulated terminal comes to it. test/real_terminal.py closes a real one.
-fn close_terminal(program: HostProcess) {
-  program.close_input()
-  program.signal(:hup)
-}
-
-test "closing the terminal leaves unsaved work in a rescue copy" with scenarios {
-  scenarios.run(main, autostart: false, () => {
+test "closing the terminal leaves unsaved work in a rescue copy" {
+  play(() => {
     program = open_replaced_piece()
     close_terminal(program)
     expect program.wait_for_exit(2s) == 129 and read_file("piece.txt") == "my list"
@@ -331,8 +248,8 @@ test "closing the terminal leaves unsaved work in a rescue copy" with scenarios 
   })
 }
 
-test "a rescue copy takes the first name that's free, and the message gives it" with scenarios {
-  scenarios.run(main, autostart: false, () => {
+test "a rescue copy takes the first name that's free, and the message gives it" {
+  play(() => {
     earlier = notation.write(Score { pulses: pulses_of("1 2s") })
     write_file("kotekan-rescue/1.txt", "")
     write_file("kotekan-rescue/3.txt", earlier)
@@ -346,8 +263,8 @@ test "a rescue copy takes the first name that's free, and the message gives it" 
   })
 }
 
-test "it says so if no rescue copy can be made" with scenarios {
-  scenarios.run(main, autostart: false, () => {
+test "it says so if no rescue copy can be made" {
+  play(() => {
     write_file("kotekan-rescue", "my list")
     program = open_piece("missing/piece.txt")
     program.type_text("345\x1b[Hbq")
@@ -357,8 +274,8 @@ test "it says so if no rescue copy can be made" with scenarios {
   })
 }
 
-test "work that O has saved needs no rescue copy, nor its folder" with scenarios {
-  scenarios.run(main, autostart: false, () => {
+test "work that O has saved needs no rescue copy, nor its folder" {
+  play(() => {
     program = open_replaced_piece()
     program.type_text("Oq")
     expect program.wait_for_exit(2s) == 0 and not has_rescue_folder()
@@ -366,8 +283,8 @@ test "work that O has saved needs no rescue copy, nor its folder" with scenarios
   })
 }
 
-test "runs that end together each get a rescue copy of their own" with scenarios {
-  scenarios.run(main, autostart: false, () => {
+test "runs that end together each get a rescue copy of their own" {
+  play(() => {
     melodies = ["1", "2", "3"]
     programs = melodies.map(_ => open_piece("missing/piece.txt"))
 
@@ -384,8 +301,8 @@ test "runs that end together each get a rescue copy of their own" with scenarios
   })
 }
 
-test "closing the terminal just after quitting doesn't stop the rescue copy" with scenarios {
-  scenarios.run(main, autostart: false, () => {
+test "closing the terminal just after quitting doesn't stop the rescue copy" {
+  play(() => {
     program = open_piece("missing/piece.txt")
     press(program, "345", "Not saved")
     set_disk_fault(:slow(50ms))
@@ -398,43 +315,12 @@ test "closing the terminal just after quitting doesn't stop the rescue copy" wit
   })
 }
 
-type Ending = quit | interrupt | close_terminal | end_input | term | int | hup | quit_signal
-
-// Returns as soon as it's there, so that the last keys are seldom saved yet.
-fn wait_for_melody(program: HostProcess, score: Score) {
-  row = "Melody {text_of(score.pulses.map(pulse => pulse.sign()))}"
-  for _ in 0..500 {
-    if screen(program).lines().any(line => line.words().list().join(" ").starts_with(row.trim())) {
-      return
-    }
-
-    wait(2ms)
-  }
-
-  panic("the melody wasn't shown")
-}
-
-fn end_run(program: HostProcess, ending: Ending, score: Score) {
-  // A signal would overtake keys that haven't been read yet, and those were never on the screen.
-  if ending is not :quit and ending is not :interrupt { wait_for_melody(program, score) }
-  match ending {
-    :quit => program.type_text("q")
-    :interrupt => program.type_text("\x03")
-    :close_terminal => close_terminal(program)
-    :end_input => program.close_input()
-    :term => program.signal(:term)
-    :int => program.signal(:int)
-    :hup => program.signal(:hup)
-    :quit_signal => program.signal(:quit)
-  }
-}
-
 test "a signal that comes while a run is ending doesn't cut off its save or its copy" (
   ending: Ending,
   delay_ms: u8,
-) with scenarios {
+) {
   set_time_limit(120s)
-  scenarios.run(main, autostart: false, () => {
+  play(() => {
     (path, kept_in) =
       each(("piece.txt", "piece.txt"), ("missing/piece.txt", "kotekan-rescue/1.txt"))
     program = open_piece(path)
@@ -452,15 +338,13 @@ test "a signal that comes while a run is ending doesn't cut off its save or its 
   })
 }
 
-fn all_files() -> Map<Text, List<u8>> { main_host().edit_disk(disk => disk.files) }
-
 test "however a run ends, the work is in its file or in one new copy, and nothing else changes" (
   steps: List<Step>,
   ending: Ending,
   earlier_copies: [Other?; 3],
-) with scenarios {
+) {
   set_time_limit(120s)
-  scenarios.run(main, autostart: false, () => {
+  play(() => {
     for at, earlier in earlier_copies {
       if earlier is some(other) {
         write_file("kotekan-rescue/{at + 1}.txt", contents_of(other))
@@ -485,9 +369,9 @@ test "however a run ends, the work is in its file or in one new copy, and nothin
   })
 }
 
-test "a saved file that's cut short is refused and left alone, or opens the same" with scenarios {
+test "a saved file that's cut short is refused and left alone, or opens the same" {
   set_time_limit(120s)
-  scenarios.run(main, autostart: false, () => {
+  play(() => {
     first = open_piece()
     first.type_text("3453453434534534\x1b[H\x1b[A\x1b[Cb\x1b[F\x1b[D\x1b[Aq")
     score = Score { pulses: pulses_of("3p 4b 5 3 4 5 3 4 3 4 5 3 4 5 3 4p") }
@@ -520,17 +404,6 @@ fn screen_on_opening() -> Text? {
   shown
 }
 
-const half_pinned =
-  "strokes: 2\nleap: 3\nmelody: 3 4 5 3\npolos: 3 . 5 .\nsangsih: . 4 . 3\npinned: 1 2"
-
-// Leaves the cursor on a note that isn't pinned.
-fn open_at_third_pulse() -> HostProcess {
-  write_file("piece.txt", half_pinned)
-  program = open_piece()
-  press(program, "\x1b[H\x1b[C\x1b[C", "Pulse 3 of 4")
-  program
-}
-
 // Sends what xterm would, which is arrow keys for the wheel unless the program asked for the mouse.
 fn use_mouse(
   program: HostProcess,
@@ -543,8 +416,8 @@ fn use_mouse(
   program.type_bytes(terminal_of(program).encode_event(:mouse(event), 0, 0))
 }
 
-test "the wheel and a click leave the file as it was" with scenarios {
-  scenarios.run(main, autostart: false, () => {
+test "the wheel and a click leave the file as it was" {
+  play(() => {
     program = open_at_third_pulse()
     row = screen(program).lines().find_where(line => line.contains("Sangsih")) else panic("no lane")
     for _ in 0..3 { use_mouse(program, :scroll_up, 20, row) }
@@ -558,9 +431,9 @@ test "the wheel and a click leave the file as it was" with scenarios {
 
 test "nothing that the mouse does, anywhere, changes the screen or the file" (
   actions: List<(tui.MouseAction, u8, u8, tui.Mods)>,
-) with scenarios {
+) {
   set_time_limit(120s)
-  scenarios.run(main, autostart: false, () => {
+  play(() => {
     program = open_at_third_pulse()
     before = screen(program)
     for (act, column, row, mods) in actions.first_items(12) {
@@ -574,8 +447,8 @@ test "nothing that the mouse does, anywhere, changes the screen or the file" (
   })
 }
 
-test "an old terminal's mouse reports aren't taken for the keys that they contain" with scenarios {
-  scenarios.run(main, autostart: false, () => {
+test "an old terminal's mouse reports aren't taken for the keys that they contain" {
+  play(() => {
     program = open_at_third_pulse()
 
     // After ESC [ M, the button, the column and the row are a byte each.
@@ -593,8 +466,8 @@ fn reports_mouse(program: HostProcess) -> Bool {
   not terminal_of(program).encode_event(:mouse(click), 0, 0).is_empty()
 }
 
-test "the mouse is given back however the run ends" with scenarios {
-  scenarios.run(main, autostart: false, () => {
+test "the mouse is given back however the run ends" {
+  play(() => {
     program = open_piece()
     expect reports_mouse(program)
     end_run(program, each(Ending.all), Score {})
@@ -602,8 +475,8 @@ test "the mouse is given back however the run ends" with scenarios {
   })
 }
 
-test "the mouse is given back at Ctrl-Z, and taken again afterwards" with scenarios {
-  scenarios.run(main, autostart: false, () => {
+test "the mouse is given back at Ctrl-Z, and taken again afterwards" {
+  play(() => {
     program = open_piece()
     program.type_text("\x1a")
     expect becomes_true(1s, () => has_left_screen(program)) and not reports_mouse(program)
@@ -612,24 +485,24 @@ test "the mouse is given back at Ctrl-Z, and taken again afterwards" with scenar
   })
 }
 
-test "q quits while a passage is marked, or right after Esc" with scenarios {
-  scenarios.run(main, autostart: false, () => {
+test "q quits while a passage is marked, or right after Esc" {
+  play(() => {
     program = open_piece()
     program.type_text("12v{each("", "\x1b")}q")
     expect program.wait_for_exit(2s) == 0 and piece_has("1 2")
   })
 }
 
-test "Ctrl-C and Ctrl-Z work right after an Esc that drops the mark" with scenarios {
-  scenarios.run(main, autostart: false, () => {
+test "Ctrl-C and Ctrl-Z work right after an Esc that drops the mark" {
+  play(() => {
     program = open_piece()
     program.type_text("12v\x1b{each("\x03", "\x1a")}")
     expect becomes_true(1s, () => has_left_screen(program)) and piece_has("1 2")
   })
 }
 
-test "O drops the mark, and still overwrites the file, even right after Esc" with scenarios {
-  scenarios.run(main, autostart: false, () => {
+test "O drops the mark, and still overwrites the file, even right after Esc" {
+  play(() => {
     program = open_piece()
     write_file("piece.txt", "shopping list")
     press(program, "12v", "O overwrites it")
@@ -648,16 +521,16 @@ const figure_keys =
 
 const repeats_keys = "{figure_keys}\x1b[Hv\x1b[FyPPhhP"
 
-test "w writes the sheet, and the screen names it" with scenarios {
-  scenarios.run(main, autostart: false, () => {
+test "w writes the sheet, and the screen names it" {
+  play(() => {
     (keys, expected) = each((figure_keys, samples.figure_sheet), ("345]]<<", samples.flagged_sheet))
     press(open_piece("s.txt"), "{keys}w", was_written)
     expect read_file(sheet_name) == expected
   })
 }
 
-test "w drops the mark, leaves the cursor, and isn't a step of undo" with scenarios {
-  scenarios.run(main, autostart: false, () => {
+test "w drops the mark, leaves the cursor, and isn't a step of undo" {
+  play(() => {
     program = open_piece("s.txt")
     press(program, "{repeats_keys}{each("", "\x1b")}w", was_written)
     expect screen(program).contains("Pulse 32 of 32") and not screen(program).contains("Marked")
@@ -669,8 +542,8 @@ test "w drops the mark, leaves the cursor, and isn't a step of undo" with scenar
   })
 }
 
-test "the sheet is the same on a terminal of any size" with scenarios {
-  scenarios.run(main, autostart: false, () => {
+test "the sheet is the same on a terminal of any size" {
+  play(() => {
     program = open_piece("s.txt")
     (columns, rows) = each((200, 50), (30, 8))
     program.resize(columns, rows)
@@ -680,8 +553,8 @@ test "the sheet is the same on a terminal of any size" with scenarios {
   })
 }
 
-test "a later run brings the sheet up to date, even with another piece" with scenarios {
-  scenarios.run(main, autostart: false, () => {
+test "a later run brings the sheet up to date, even with another piece" {
+  play(() => {
     first = open_piece("s.txt")
     first.type_text("{repeats_keys}wq")
     expect first.wait_for_exit(2s) == 0
@@ -694,8 +567,8 @@ test "a later run brings the sheet up to date, even with another piece" with sce
   })
 }
 
-test "an empty cycle has no sheet, and nothing but w writes one" with scenarios {
-  scenarios.run(main, autostart: false, () => {
+test "an empty cycle has no sheet, and nothing but w writes one" {
+  play(() => {
     program = open_piece("s.txt")
     press(program, "w", "There's no melody to write.")
     program.type_text("345{each("", "W", "\x17", "\x1bw", "\x1b[200~w\x1b[201~")}q")
@@ -703,16 +576,16 @@ test "an empty cycle has no sheet, and nothing but w writes one" with scenarios 
   })
 }
 
-test "the sheet has the keys before w, and none that come right after it" with scenarios {
-  scenarios.run(main, autostart: false, () => {
+test "the sheet has the keys before w, and none that come right after it" {
+  play(() => {
     program = open_piece("s.txt")
     program.type_text("345]]<<w67q")
     expect program.wait_for_exit(2s) == 0 and read_file(sheet_name) == samples.flagged_sheet
   })
 }
 
-test "w stops a rehearsal where it is" with scenarios {
-  scenarios.run(main, autostart: false, () => {
+test "w stops a rehearsal where it is" {
+  play(() => {
     program = open_piece("s.txt")
     press(program, "1234567 w", was_written)
     wait(1s)
@@ -720,8 +593,8 @@ test "w stops a rehearsal where it is" with scenarios {
   })
 }
 
-test "if the sheet can't be written, the screen says why and the work goes on" with scenarios {
-  scenarios.run(main, autostart: false, () => {
+test "if the sheet can't be written, the screen says why and the work goes on" {
+  play(() => {
     program = open_piece("s.txt")
     set_disk_fault(:full)
     press(program, "345vw", "Can't write sheet: the disk is full.")
@@ -735,8 +608,8 @@ test "if the sheet can't be written, the screen says why and the work goes on" w
   })
 }
 
-test "a score that has the sheet's name keeps its file, saved yet or not" with scenarios {
-  scenarios.run(main, autostart: false, () => {
+test "a score that has the sheet's name keeps its file, saved yet or not" {
+  play(() => {
     program = open_piece(sheet_name)
     press(program, "345w", "this score's own file")
     press(program, "6", "Saved")
@@ -747,8 +620,8 @@ test "a score that has the sheet's name keeps its file, saved yet or not" with s
   })
 }
 
-test "the sheet shows the screen's score, whatever has become of its file" with scenarios {
-  scenarios.run(main, autostart: false, () => {
+test "the sheet shows the screen's score, whatever has become of its file" {
+  play(() => {
     program = open_piece("s.txt")
     write_file("s.txt", contents_of(each(Other.all)))
     press(program, "345]]<<", "Not saved")
@@ -758,8 +631,8 @@ test "the sheet shows the screen's score, whatever has become of its file" with 
   })
 }
 
-test "of two runs that write a sheet at once, one wins and the other says so" with scenarios {
-  scenarios.run(main, autostart: false, () => {
+test "of two runs that write a sheet at once, one wins and the other says so" {
+  play(() => {
     (first, second) = (open_piece("a.txt"), open_piece("b.txt"))
     press(first, figure_keys, "Pulse 8 of 8")
     press(second, "345]]<<", "Widest leap: 1")
@@ -793,9 +666,9 @@ fn strokes_in(path: Str) -> Int { (score_in(path) else Score {}).limits.strokes 
 test "whichever keys are waiting, the screen keeps moving, and what it has shown is kept" (
   choices: [u8; 4],
   seconds: u8,
-) with scenarios {
+) {
   set_time_limit(120s)
-  scenarios.run(main, autostart: false, () => {
+  play(() => {
     (path, kept_in) =
       each(("piece.txt", "piece.txt"), ("missing/piece.txt", "kotekan-rescue/1.txt"))
     program = open_piece(path)
@@ -817,8 +690,8 @@ test "whichever keys are waiting, the screen keeps moving, and what it has shown
   })
 }
 
-test "after any signal, the work is kept even if that takes many seconds" with scenarios {
-  scenarios.run(main, autostart: false, () => {
+test "after any signal, the work is kept even if that takes many seconds" {
+  play(() => {
     (path, kept_in) =
       each(("piece.txt", "piece.txt"), ("missing/piece.txt", "kotekan-rescue/1.txt"))
     program = open_piece(path)
@@ -838,8 +711,8 @@ fn type_with_pause(program: HostProcess, text: Str, size: Size, pause: Duration)
   if size < text.size { program.type_bytes(text.bytes[size..]) }
 }
 
-test "a pause inside an arrow or a wheel's report makes no difference" with scenarios {
-  scenarios.run(main, autostart: false, () => {
+test "a pause inside an arrow or a wheel's report makes no difference" {
+  play(() => {
     program = open_piece("s.txt")
     program.type_text("345\x1b[H")
     (size, pause) = (each(1..11), each(70ms, 200ms, 250ms))
@@ -853,8 +726,8 @@ test "a pause inside an arrow or a wheel's report makes no difference" with scen
   })
 }
 
-test "Esc, P and 7 together are three keys, and those that follow still work" with scenarios {
-  scenarios.run(main, autostart: false, () => {
+test "Esc, P and 7 together are three keys, and those that follow still work" {
+  play(() => {
     program = open_piece("s.txt")
     press(program, "345\x1b[Hvy", "Copied")
     for keys in ["\x1bP7", "8", "9", "w", "q"] {
@@ -868,8 +741,8 @@ test "Esc, P and 7 together are three keys, and those that follow still work" wi
   })
 }
 
-test "so are Esc and the keys for the limits" with scenarios {
-  scenarios.run(main, autostart: false, () => {
+test "so are Esc and the keys for the limits" {
+  play(() => {
     (keys, melody, limits) = each(
       ("\x1b]7q", "7 4 5", Limits { strokes: 3 }),
       ("\x1b[<67q", "6 7 5", Limits { strokes: 1, leap: 2 }),
@@ -915,9 +788,9 @@ test "whichever sequences come, pauses of up to 250 ms between their bytes chang
   choices: [u8; 4],
   pauses: [Pause; 5],
   is_marked: Bool,
-) with scenarios {
+) {
   set_time_limit(120s)
-  scenarios.run(main, autostart: false, () => {
+  play(() => {
     keys = choices.map(choice => sequences[choice % sequences.size])
     delayed = outcome_of("a.txt", is_marked, program => {
       for at, byte in keys.join("").bytes {
@@ -941,9 +814,9 @@ test "whichever keys come together with Esc, they work as if they'd been typed s
   opener: u8,
   choices: List<u8>,
   is_marked: Bool,
-) with scenarios {
+) {
   set_time_limit(120s)
-  scenarios.run(main, autostart: false, () => {
+  play(() => {
     keys = ["\x1b", openers[opener % openers.size]]
       + choices.first_items(6).map(choice => followers[choice % followers.size])
 
@@ -955,16 +828,15 @@ test "whichever keys come together with Esc, they work as if they'd been typed s
   })
 }
 
-test "Esc, O and a letter that spell a key of the keypad are taken as that" with scenarios {
-  scenarios.run(main, autostart: false, () => {
+test "Esc, O and a letter that spell a key of the keypad are taken as that" {
+  play(() => {
     program = open_piece()
     press(program, "345v{keypad.join("")}\x1b[H", "Marked 1 to 3")
   })
 }
 
-test "Esc alone shows within half a second, and a key after that isn't taken for Alt"
-    with scenarios {
-  scenarios.run(main, autostart: false, () => {
+test "Esc alone shows within half a second, and a key after that isn't taken for Alt" {
+  play(() => {
     program = open_piece()
     press(program, "345v", "Marked")
     program.type_text("\x1b")
@@ -976,8 +848,8 @@ test "Esc alone shows within half a second, and a key after that isn't taken for
   })
 }
 
-test "half a report from the mouse isn't typed when the terminal closes" with scenarios {
-  scenarios.run(main, autostart: false, () => {
+test "half a report from the mouse isn't typed when the terminal closes" {
+  play(() => {
     program = open_at_third_pulse()
     program.type_text("\x1b[<64;2")
     wait(100ms)
@@ -999,8 +871,8 @@ const commented_piece = """
 
   """
 
-test "the screen warns of an added comment for as long as nothing changes" with scenarios {
-  scenarios.run(main, autostart: false, () => {
+test "the screen warns of an added comment for as long as nothing changes" {
+  play(() => {
     bare = commented_piece.trim_prefix("# Telu, for Friday\n")
     text = each(commented_piece, bare.replace("5 3\n", "5 3 # slowly\n"))
     write_file("piece.txt", text)
@@ -1021,8 +893,8 @@ test "the screen warns of an added comment for as long as nothing changes" with 
   })
 }
 
-test "the next change drops the comment and the warning, for good" with scenarios {
-  scenarios.run(main, autostart: false, () => {
+test "the next change drops the comment and the warning, for good" {
+  play(() => {
     write_file("piece.txt", commented_piece)
     program = open_piece()
     press(program, "]", "Strokes in a row: 3")
@@ -1036,8 +908,8 @@ test "the next change drops the comment and the warning, for good" with scenario
   })
 }
 
-test "a change that's undone before it's saved leaves the comment, and the warning" with scenarios {
-  scenarios.run(main, autostart: false, () => {
+test "a change that's undone before it's saved leaves the comment, and the warning" {
+  play(() => {
     write_file("piece.txt", commented_piece)
     program = open_piece()
     program.type_text("]u")
@@ -1046,8 +918,8 @@ test "a change that's undone before it's saved leaves the comment, and the warni
   })
 }
 
-test "the program's own comment about broken limits brings no warning" with scenarios {
-  scenarios.run(main, autostart: false, () => {
+test "the program's own comment about broken limits brings no warning" {
+  play(() => {
     open_piece().type_text("3453q")
     expect becomes_true(1s, () => piece_has("# These limits are broken on 4 pulses."))
     expect not screen(open_piece()).contains("comment")
