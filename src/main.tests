@@ -4,20 +4,22 @@ import server/scenarios {
   HostProcess, becomes_true, main_host, read_file, read_file_bytes, remove_file, run_command,
   set_disk_fault, start_command, wait, write_file,
 }
+import ./keystrokes { ctrl_c, ctrl_z, down, end, figure_keys, home, left, repeats_keys, right, up }
 import ./samples { pulses_of }
 import ./scenes/helpers {
   Ending, Other, Step, all_files, close_terminal, contents_of, end_run, half_pinned,
-  has_left_screen, has_printed, open_at_third_pulse, open_piece, piece_has, piece_opens_as, play,
-  press, score_in, screen, take_steps, terminal_of, wait_for_melody,
+  has_left_screen, has_printed, last_screen, open_at_third_pulse, open_piece, piece_has,
+  piece_opens_as, places, play, press, score_in, screen, take_steps, terminal_after,
+  wait_for_melody,
 }
-import ./score { Limits, Score }
+import ./score { Limits, Pulse, Score }
 
 with scenarios
 
 test "the parts are saved on quitting, and the work carries on from them" {
   play(() => {
     first = open_piece()
-    first.type_text("5454\x1b[H\x1b[B]cq")
+    first.type_text("5454{home}{down}]cq")
     expect first.wait_for_exit(2s) == 0 and has_left_screen(first)
     expect piece_has("polos:\n  [. 4]x2\n") and piece_has("sangsih:\n  [5 .]x2\n")
 
@@ -36,7 +38,7 @@ test "the work is saved within a second, without quitting" {
 test "the last keys are saved after Ctrl-C, which isn't a success" {
   play(() => {
     program = open_piece()
-    program.type_text("12\x03")
+    program.type_text("12{ctrl_c}")
     expect program.wait_for_exit(2s) == 130 and piece_has("1 2")
   })
 }
@@ -44,7 +46,7 @@ test "the last keys are saved after Ctrl-C, which isn't a success" {
 test "the last keys are saved before Ctrl-Z suspends the program" {
   play(() => {
     program = open_piece()
-    program.type_text("12\x1a")
+    program.type_text("12{ctrl_z}")
     expect becomes_true(1s, () => has_left_screen(program))
     expect piece_has("1 2")
   })
@@ -55,7 +57,7 @@ test "no control key keeps a change out of the file for a second" {
     program = open_piece()
 
     // After Home, even Ctrl-H deletes nothing.
-    program.type_text("12\x1b[H{Char(u8(each(0..32)))}")
+    program.type_text("12{home}{Char(u8(each(0..32)))}")
     wait(1s)
     expect piece_has("1 2")
   })
@@ -75,7 +77,7 @@ test "looking at a file doesn't rewrite it" {
     by_hand = "strokes: 2 leap: 3 melody: 1 . polos: 1 . sangsih: . . pinned: # mine"
     write_file("piece.txt", by_hand)
     program = open_piece()
-    program.type_text("\x1b[Cq")
+    program.type_text("{right}q")
     expect program.wait_for_exit(2s) == 0 and read_file("piece.txt") == by_hand
   })
 }
@@ -254,7 +256,7 @@ test "a rescue copy takes the first name that's free, and the message gives it" 
     write_file("kotekan-rescue/1.txt", "")
     write_file("kotekan-rescue/3.txt", earlier)
     program = open_piece("missing/piece.txt")
-    program.type_text("345\x1b[Hbq")
+    program.type_text("345{home}bq")
     score = Score { pulses: pulses_of("3b 4 5") }
     expect program.wait_for_exit(2s) == 1 and has_printed(program, score)
     expect program.terminal_output().contains("kotekan-rescue/2.txt")
@@ -267,7 +269,7 @@ test "it says so if no rescue copy can be made" {
   play(() => {
     write_file("kotekan-rescue", "my list")
     program = open_piece("missing/piece.txt")
-    program.type_text("345\x1b[Hbq")
+    program.type_text("345{home}bq")
     expect program.wait_for_exit(2s) == 1 and read_file("kotekan-rescue") == "my list"
     expect has_printed(program, Score { pulses: pulses_of("3b 4 5") })
     expect program.terminal_output().contains("no rescue copy could be made")
@@ -321,8 +323,7 @@ test "a signal that comes while a run is ending doesn't cut off its save or its 
 ) {
   set_time_limit(120s)
   play(() => {
-    (path, kept_in) =
-      each(("piece.txt", "piece.txt"), ("missing/piece.txt", "kotekan-rescue/1.txt"))
+    (path, kept_in) = each(places)
     program = open_piece(path)
     score = Score { pulses: pulses_of("3 4 5") }
     program.type_text("345")
@@ -373,7 +374,7 @@ test "a saved file that's cut short is refused and left alone, or opens the same
   set_time_limit(120s)
   play(() => {
     first = open_piece()
-    first.type_text("3453453434534534\x1b[H\x1b[A\x1b[Cb\x1b[F\x1b[D\x1b[Aq")
+    first.type_text("3453453434534534{home}{up}{right}b{end}{left}{up}q")
     score = Score { pulses: pulses_of("3p 4b 5 3 4 5 3 4 3 4 5 3 4 5 3 4p") }
     expect first.wait_for_exit(2s) == 0 and score_in("piece.txt") == score
 
@@ -413,7 +414,7 @@ fn use_mouse(
   mods: tui.Mods = :plain,
 ) {
   event = tui.MouseEvent { act, column, row, mods }
-  program.type_bytes(terminal_of(program).encode_event(:mouse(event), 0, 0))
+  program.type_bytes(terminal_after(program.terminal_output()).encode_event(:mouse(event), 0, 0))
 }
 
 test "the wheel and a click leave the file as it was" {
@@ -463,7 +464,7 @@ test "an old terminal's mouse reports aren't taken for the keys that they contai
 
 fn reports_mouse(program: HostProcess) -> Bool {
   click = tui.MouseEvent { act: :press(:left), column: 0, row: 0, mods: :plain }
-  not terminal_of(program).encode_event(:mouse(click), 0, 0).is_empty()
+  not terminal_after(program.terminal_output()).encode_event(:mouse(click), 0, 0).is_empty()
 }
 
 test "the mouse is given back however the run ends" {
@@ -478,7 +479,7 @@ test "the mouse is given back however the run ends" {
 test "the mouse is given back at Ctrl-Z, and taken again afterwards" {
   play(() => {
     program = open_piece()
-    program.type_text("\x1a")
+    program.type_text(ctrl_z)
     expect becomes_true(1s, () => has_left_screen(program)) and not reports_mouse(program)
     program.signal(:cont)
     expect becomes_true(1s, () => reports_mouse(program))
@@ -496,7 +497,7 @@ test "q quits while a passage is marked, or right after Esc" {
 test "Ctrl-C and Ctrl-Z work right after an Esc that drops the mark" {
   play(() => {
     program = open_piece()
-    program.type_text("12v\x1b{each("\x03", "\x1a")}")
+    program.type_text("12v\x1b{each(ctrl_c, ctrl_z)}")
     expect becomes_true(1s, () => has_left_screen(program)) and piece_has("1 2")
   })
 }
@@ -515,12 +516,6 @@ test "O drops the mark, and still overwrites the file, even right after Esc" {
 const sheet_name = "kotekan-sheet.txt"
 const was_written = "The practice sheet was written to kotekan-sheet.txt."
 
-// These type 34535435 and divide it, and then repeat it three times, once at another pitch.
-const figure_keys =
-  "34535435\x1b[H\x1b[A\x1b[Cb\x1b[C\x1b[B\x1b[C\x1b[A\x1b[C\x1b[B\x1b[Cb\x1b[C\x1b[A\x1b[C\x1b[B"
-
-const repeats_keys = "{figure_keys}\x1b[Hv\x1b[FyPPhhP"
-
 test "w writes the sheet, and the screen names it" {
   play(() => {
     (keys, expected) = each((figure_keys, samples.figure_sheet), ("345]]<<", samples.flagged_sheet))
@@ -536,7 +531,7 @@ test "w drops the mark, leaves the cursor, and isn't a step of undo" {
     expect screen(program).contains("Pulse 32 of 32") and not screen(program).contains("Marked")
     expect read_file(sheet_name) == samples.repeats_sheet
 
-    press(program, "u\x1b[H", "Pulse 1 of 24")
+    press(program, "u{home}", "Pulse 1 of 24")
     program.type_text("q")
     expect program.wait_for_exit(2s) == 0 and read_file(sheet_name) == samples.repeats_sheet
   })
@@ -558,7 +553,7 @@ test "a later run brings the sheet up to date, even with another piece" {
     first = open_piece("s.txt")
     first.type_text("{repeats_keys}wq")
     expect first.wait_for_exit(2s) == 0
-    press(open_piece("s.txt"), "v\x1b[Fx3-0.\x1b[H\x1b[C\x1b[C\x1b[Bw", was_written)
+    press(open_piece("s.txt"), "v{end}x3-0.{home}{right}{right}{down}w", was_written)
     expect read_file(sheet_name) == samples.tenth_key_sheet
 
     write_file("pieces/other.txt", "")
@@ -652,11 +647,8 @@ test "of two runs that write a sheet at once, one wins and the other says so" {
   })
 }
 
-// Once the program has ended, this is what it showed last.
 fn strokes_shown(program: HostProcess) -> Int {
-  var pane = tui.Pane.new(80, 24, 0)
-  _ = pane.push(program.terminal_output().cut_text("\x1b[?1049l").0.bytes)
-  after = pane.frame(0).text().cut_text("Strokes in a row: ").1 else panic("no limit is shown")
+  after = last_screen(program).cut_text("Strokes in a row: ").1 else panic("no limit is shown")
   after.cut(' ').0.to_int() else panic("the limit isn't a number")
 }
 
@@ -669,12 +661,11 @@ test "whichever keys are waiting, the screen keeps moving, and what it has shown
 ) {
   set_time_limit(120s)
   play(() => {
-    (path, kept_in) =
-      each(("piece.txt", "piece.txt"), ("missing/piece.txt", "kotekan-rescue/1.txt"))
+    (path, kept_in) = each(places)
     program = open_piece(path)
     press(program, "345", "!5")
     set_disk_fault(:slow(40ms))
-    others = ["7", "i", "b", "c", "v", "m", " ", "z", "\x1b[D", "\x1b[H", "\x1b[<64;20;5M"]
+    others = ["7", "i", "b", "c", "v", "m", " ", "z", left, home, "\x1b[<64;20;5M"]
     program.type_text(choices.map(choice => "{others[choice % others.size]}]w").join("").repeat(50))
 
     for _ in 0..=seconds % 3 {
@@ -692,8 +683,7 @@ test "whichever keys are waiting, the screen keeps moving, and what it has shown
 
 test "after any signal, the work is kept even if that takes many seconds" {
   play(() => {
-    (path, kept_in) =
-      each(("piece.txt", "piece.txt"), ("missing/piece.txt", "kotekan-rescue/1.txt"))
+    (path, kept_in) = each(places)
     program = open_piece(path)
     score = Score { pulses: pulses_of("3 4 5") }
     program.type_text("345")
@@ -714,9 +704,9 @@ fn type_with_pause(program: HostProcess, text: Str, size: Size, pause: Duration)
 test "a pause inside an arrow or a wheel's report makes no difference" {
   play(() => {
     program = open_piece("s.txt")
-    program.type_text("345\x1b[H")
+    program.type_text("345{home}")
     (size, pause) = (each(1..11), each(70ms, 200ms, 250ms))
-    for sequence in ["\x1b[C", "\x1b[B", "\x1b[<64;20;5M"] {
+    for sequence in [right, down, "\x1b[<64;20;5M"] {
       type_with_pause(program, sequence, size, pause)
     }
 
@@ -729,7 +719,7 @@ test "a pause inside an arrow or a wheel's report makes no difference" {
 test "Esc, P and 7 together are three keys, and those that follow still work" {
   play(() => {
     program = open_piece("s.txt")
-    press(program, "345\x1b[Hvy", "Copied")
+    press(program, "345{home}vy", "Copied")
     for keys in ["\x1bP7", "8", "9", "w", "q"] {
       wait(333ms)
       program.type_text(keys)
@@ -748,7 +738,7 @@ test "so are Esc and the keys for the limits" {
       ("\x1b[<67q", "6 7 5", Limits { strokes: 1, leap: 2 }),
     )
     program = open_piece("s.txt")
-    press(program, "345\x1b[Hv", "Marked")
+    press(program, "345{home}v", "Marked")
     program.type_text(keys)
     expect program.wait_for_exit(2s) == 0
     expect score_in("s.txt") == Score { pulses: pulses_of(melody), limits }
@@ -758,7 +748,7 @@ test "so are Esc and the keys for the limits" {
 // What a run shows and leaves, once `type_keys` has followed the same start.
 fn outcome_of(path: Str, is_marked: Bool, type_keys: fn(HostProcess)) -> (Text, Score?) {
   program = open_piece(path)
-  press(program, "34567\x1b[Hvy{if is_marked { "" } else { "v" }}", "!7")
+  press(program, "34567{home}vy{if is_marked { "" } else { "v" }}", "!7")
   wait(1s)
   type_keys(program)
   wait(2s)
@@ -804,10 +794,10 @@ test "whichever sequences come, pauses of up to 250 ms between their bytes chang
 }
 
 // The keys that can begin a sequence after Esc, and some that can't.
-const openers = ["[", "]", "P", "O", "_", "x", "\x7f", "\x1b[C", "\x0c"]
+const openers = ["[", "]", "P", "O", "_", "x", "\x7f", right, "\x0c"]
 
 // These end no sequence that a terminal sends, apart from the keypad's below.
-const followers = ["0", "1", "7", "<", ">", "[", "]", "-", ".", "i", "x", "h", "m", "v", "\x1b[B"]
+const followers = ["0", "1", "7", "<", ">", "[", "]", "-", ".", "i", "x", "h", "m", "v", down]
 const keypad = ["\x1bOm", "\x1bOv", "\x1bOx"]
 
 test "whichever keys come together with Esc, they work as if they'd been typed slowly" (
@@ -831,7 +821,7 @@ test "whichever keys come together with Esc, they work as if they'd been typed s
 test "Esc, O and a letter that spell a key of the keypad are taken as that" {
   play(() => {
     program = open_piece()
-    press(program, "345v{keypad.join("")}\x1b[H", "Marked 1 to 3")
+    press(program, "345v{keypad.join("")}{home}", "Marked 1 to 3")
   })
 }
 
@@ -879,7 +869,7 @@ test "the screen warns of an added comment for as long as nothing changes" {
     program = open_piece()
     for (keys, shown) in [
       ("", "Saved"),
-      ("\x1b[C", "Pulse 2"),
+      (right, "Pulse 2"),
       ("vy", "Copied"),
       ("uw", "sheet was"),
     ] {

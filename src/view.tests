@@ -1,19 +1,12 @@
 // A Session runs the view with no terminal.
 import random
 import ./cells
+import ./keystrokes {
+  backspace, delete, divide_figure, down, end, escape, go_to, home, left, mark, page_up,
+  repeats_keys, right, up,
+}
 import ./samples { pulses_of, text_of }
 import ./score { Lane, Limits, Note, Player, Pulse, Score }
-
-const left = "\x1b[D"
-const right = "\x1b[C"
-const up = "\x1b[A"
-const down = "\x1b[B"
-const home = "\x1b[H"
-const end = "\x1b[F"
-const page_up = "\x1b[5~"
-const backspace = "\x7f"
-const delete = "\x1b[3~"
-const escape = "\x1b"
 
 fn render(edit session: ui.Session, edit app: App) -> tui.Frame {
   session.render((edit provider) => with ui.View = edit provider { _ = show(edit app, :saved) })
@@ -263,10 +256,6 @@ fn app_after(keys: Str) -> App {
 
 fn pulses_after(keys: Str) -> List<Pulse> { app_after(keys).score.pulses }
 
-// The keys that move the cursor to a pulse, and that mark some. They count from 1.
-fn go_to(pulse: Size) -> Text { "{home}{right.repeat(pulse - 1)}" }
-fn mark(first: Size, last: Size) -> Text { "{go_to(first)}v{right.repeat(last - first)}" }
-
 test "a passage's notes are placed and pinned together, in one step, and stay marked" {
   (key, letter) = each((up, "p"), (down, "s"), ("b", "b"))
   keys = "12-.34{mark(2, 5)}{key}"
@@ -339,28 +328,8 @@ fn part_after(keys: Str, player: Player) -> Text {
   text_of(app_after(keys).parts[Int(player)].cells.flat_map(cell => cell.signs.repeat(cell.times)))
 }
 
-// Divides the figure 34535435 at the start of the cycle.
-const divide_figure = [
-  home,
-  up,
-  right,
-  "b",
-  right,
-  down,
-  right,
-  up,
-  right,
-  down,
-  right,
-  "b",
-  right,
-  up,
-  right,
-  down,
-].join("")
-
 test "a divided figure is copied, repeated and moved to another pitch" {
-  keys = "34535435{divide_figure}{home}v{end}yPPhhP"
+  keys = repeats_keys
   figure = "3p 4b 5s 3p 5s 4b 3p 5s"
   expect pulses_after(keys) == pulses_of("{figure} {figure} 5p 6b 7s 5p 7s 6b 5p 7s {figure}")
   expect part_after(keys, :polos)[32..47] == "5 6 . 5 . 6 5 ."

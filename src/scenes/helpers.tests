@@ -5,6 +5,7 @@ import server/scenarios {
   HostProcess, becomes_true, main_host, read_file, read_file_bytes, remove_file, start_command,
   wait, write_file,
 }
+import /src/keystrokes { ctrl_c, go_to }
 import /src/main
 import /src/notation
 import /src/samples { pulses_of, text_of }
@@ -12,14 +13,23 @@ import /src/score { Score }
 
 pub fn play(scene: fn()) { scenarios.run(main.main, autostart: false, scene) }
 
-// The terminal, with the screen and the modes that the program has given it so far.
-pub fn terminal_of(program: HostProcess) -> tui.Pane {
+const leave_screen = "\x1b[?1049l"
+
+// A terminal, with the screen and the modes that this output gives it.
+pub fn terminal_after(output: Str) -> tui.Pane {
   var pane = tui.Pane.new(80, 24, 0)
-  _ = pane.push(program.terminal_output().bytes)
+  _ = pane.push(output.bytes)
   pane
 }
 
-pub fn screen(program: HostProcess) -> Text { terminal_of(program).frame(0).text() }
+pub fn screen(program: HostProcess) -> Text {
+  terminal_after(program.terminal_output()).frame(0).text()
+}
+
+// Unlike `screen`, this still gives what the program showed last once it has ended.
+pub fn last_screen(program: HostProcess) -> Text {
+  terminal_after(program.terminal_output().cut_text(leave_screen).0).frame(0).text()
+}
 
 // Types the keys, and waits for the screen to show the text.
 pub fn press(program: HostProcess, keys: Str, expected: Str) {
@@ -34,7 +44,7 @@ pub fn open_piece(path: Str = "piece.txt") -> HostProcess {
 }
 
 pub fn has_left_screen(program: HostProcess) -> Bool {
-  program.terminal_output().contains("\x1b[?1049l")
+  program.terminal_output().contains(leave_screen)
 }
 
 // Returns as soon as it's there, so that the last keys are seldom saved yet.
@@ -50,6 +60,9 @@ pub fn wait_for_melody(program: HostProcess, score: Score) {
 
   panic("the melody wasn't shown")
 }
+
+// Each is a path to open, and where the work ends up. Only the first can be saved.
+pub const places = [("piece.txt", "piece.txt"), ("missing/piece.txt", "kotekan-rescue/1.txt")]
 
 pub fn piece_has(text: Str) -> Bool {
   read_file("piece.txt") is some(saved) and saved.contains(text)
@@ -88,7 +101,7 @@ pub const half_pinned =
 pub fn open_at_third_pulse() -> HostProcess {
   write_file("piece.txt", half_pinned)
   program = open_piece()
-  press(program, "\x1b[H\x1b[C\x1b[C", "Pulse 3 of 4")
+  press(program, go_to(3), "Pulse 3 of 4")
   program
 }
 
@@ -133,7 +146,7 @@ pub fn end_run(program: HostProcess, ending: Ending, score: Score) {
   if ending is not :quit and ending is not :interrupt { wait_for_melody(program, score) }
   match ending {
     :quit => program.type_text("q")
-    :interrupt => program.type_text("\x03")
+    :interrupt => program.type_text(ctrl_c)
     :close_terminal => close_terminal(program)
     :end_input => program.close_input()
     :term => program.signal(:term)
