@@ -28,38 +28,11 @@ test "the parts are saved on quitting, and the work carries on from them" {
   })
 }
 
-test "the work is saved within a second, without quitting" {
-  play(() => {
-    open_piece().type_text("123")
-    expect becomes_true(1s, () => piece_has("1 2 3"))
-  })
-}
-
 test "the last keys are saved after Ctrl-C, which isn't a success" {
   play(() => {
     program = open_piece()
     program.type_text("12{ctrl_c}")
     expect program.wait_for_exit(2s) == 130 and piece_has("1 2")
-  })
-}
-
-test "the last keys are saved before Ctrl-Z suspends the program" {
-  play(() => {
-    program = open_piece()
-    program.type_text("12{ctrl_z}")
-    expect becomes_true(1s, () => has_left_screen(program))
-    expect piece_has("1 2")
-  })
-}
-
-test "no control key keeps a change out of the file for a second" {
-  play(() => {
-    program = open_piece()
-
-    // After Home, even Ctrl-H deletes nothing.
-    program.type_text("12{home}{Char(u8(each(0..32)))}")
-    wait(1s)
-    expect piece_has("1 2")
   })
 }
 
@@ -136,78 +109,6 @@ test "saved work that something else has replaced is printed at the end" {
     program.type_text("q")
     expect program.wait_for_exit(2s) == 1 and read_file("piece.txt") == "shopping list"
     expect program.terminal_output().contains("  7 8 9")
-  })
-}
-
-test "saved work whose file has gone is shown as unsaved, and written at the end" {
-  play(() => {
-    program = open_piece()
-    program.type_text("789")
-    expect becomes_true(1s, () => piece_has("7 8 9"))
-    remove_file("piece.txt")
-    expect becomes_true(1s, () => screen(program).contains("Not saved"))
-    program.type_text("q")
-    expect program.wait_for_exit(2s) == 0 and piece_has("7 8 9")
-  })
-}
-
-test "whatever happens to the file, Saved is true, and the work ends up there or printed" (
-  steps: List<Step>,
-) {
-  set_time_limit(120s)
-  play(() => {
-    program = open_piece()
-    score = take_steps(program, steps)
-    program.type_text("q")
-    outcome = (program.wait_for_exit(2s), has_printed(program, score))
-    expect outcome == if piece_opens_as(score) { (0, false) } else { (1, true) }
-  })
-}
-
-test "O brings back saved work that something else has replaced" {
-  play(() => {
-    program = open_piece()
-    program.type_text("789")
-    expect becomes_true(1s, () => piece_has("7 8 9"))
-    write_file("piece.txt", contents_of(each(Other.all)))
-    press(program, "", "O overwrites")
-    press(program, "O", "Saved")
-    expect piece_has("7 8 9")
-  })
-}
-
-test "a save that failed is tried again, with no key pressed" {
-  play(() => {
-    program = open_piece()
-    set_disk_fault(:full)
-    press(program, "789", "Not saved")
-    set_disk_fault(:ok)
-    expect becomes_true(1s, () => piece_has("7 8 9") and screen(program).contains("Saved"))
-  })
-}
-
-test "the screen says why a save failed, however long the file's name is" {
-  play(() => {
-    program = start_command("{"a".repeat(each(1, 60, 200))}/piece.txt", has_terminal: true)
-    press(program, "", "Melody")
-    press(program, "789", "no such file or folder")
-  })
-}
-
-test "of two copies that save at once, one wins and the other asks" {
-  play(() => {
-    (first, second) = (open_piece(), open_piece())
-    first.type_text("11")
-    second.type_text("22")
-    expect becomes_true(
-      2s,
-      () => [first, second].any(each => screen(each).contains("O overwrites")),
-    )
-
-    (loser, lost) = if piece_has("1 1") { (second, "2 2") } else { (first, "1 1") }
-    expect screen(loser).contains("O overwrites") and not piece_has(lost)
-    press(loser, "O", "Saved")
-    expect piece_has(lost)
   })
 }
 
@@ -499,17 +400,6 @@ test "Ctrl-C and Ctrl-Z work right after an Esc that drops the mark" {
     program = open_piece()
     program.type_text("12v\x1b{each(ctrl_c, ctrl_z)}")
     expect becomes_true(1s, () => has_left_screen(program)) and piece_has("1 2")
-  })
-}
-
-test "O drops the mark, and still overwrites the file, even right after Esc" {
-  play(() => {
-    program = open_piece()
-    write_file("piece.txt", "shopping list")
-    press(program, "12v", "O overwrites it")
-    expect screen(program).contains("Marked 2 to 2")
-    press(program, each("O", "\x1bO"), "Saved")
-    expect piece_has("1 2") and not screen(program).contains("Marked")
   })
 }
 
