@@ -64,6 +64,8 @@ pub fn wait_for_melody(program: HostProcess, score: Score) {
 // Each is a path to open, and where the work ends up. Only the first can be saved.
 pub const places = [("piece.txt", "piece.txt"), ("missing/piece.txt", "kotekan-rescue/1.txt")]
 
+pub const sheet_name = "kotekan-sheet.txt"
+
 pub fn piece_has(text: Str) -> Bool {
   read_file("piece.txt") is some(saved) and saved.contains(text)
 }
