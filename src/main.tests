@@ -1,18 +1,40 @@
-// These tests run the real main on a simulated machine, so waiting takes no time.
+// Starting a run, and opening its file. The scenes in src/scenes/ test the rest of a run.
 import server/scenarios {
-  becomes_true, read_file, read_file_bytes, remove_file, run_command, start_command, wait,
-  write_file,
+  read_file, read_file_bytes, remove_file, run_command, start_command, wait, write_file,
 }
 import ./keystrokes { end, home, left, right, up }
 import ./samples { pulses_of }
-import ./scenes/helpers { open_piece, piece_has, play, press, score_in, screen }
+import ./scenes/helpers { open_piece, play, press, score_in, screen }
 import ./score { Score }
 
 with scenarios
 
+const by_hand = "strokes: 2 leap: 3 melody: 1 . polos: 1 . sangsih: . . pinned: # mine"
+
+// Returns none if the file is refused.
+fn screen_on_opening() -> Text? {
+  program = start_command("piece.txt", has_terminal: true)
+  if program.wait_for_exit(100ms) is some(exit_code) {
+    expect exit_code == 1
+    return none
+  }
+
+  shown = screen(program)
+  program.type_text("q")
+  expect program.wait_for_exit(2s) == 0
+  shown
+}
+
+test "it says so if there's no terminal" {
+  play(() => {
+    result = run_command("piece.txt")
+    expect result.exit_code == 1 and result.stderr.contains("can't use the terminal")
+    expect read_file("piece.txt") is none
+  })
+}
+
 test "looking at a file doesn't rewrite it" {
   play(() => {
-    by_hand = "strokes: 2 leap: 3 melody: 1 . polos: 1 . sangsih: . . pinned: # mine"
     write_file("piece.txt", by_hand)
     program = open_piece()
     program.type_text("{right}q")
@@ -22,7 +44,6 @@ test "looking at a file doesn't rewrite it" {
 
 test "nor does it once something else has taken the file away and put it back" {
   play(() => {
-    by_hand = "strokes: 2 leap: 3 melody: 1 . polos: 1 . sangsih: . . pinned: # mine"
     write_file("piece.txt", by_hand)
     program = open_piece()
     remove_file("piece.txt")
@@ -54,14 +75,6 @@ test "so is one that can't be read" {
   })
 }
 
-test "it says so if there's no terminal" {
-  play(() => {
-    result = run_command("piece.txt")
-    expect result.exit_code == 1 and result.stderr.contains("can't use the terminal")
-    expect read_file("piece.txt") is none
-  })
-}
-
 test "a saved file that's cut short is refused and left alone, or opens the same" {
   set_time_limit(120s)
   play(() => {
@@ -80,87 +93,5 @@ test "a saved file that's cut short is refused and left alone, or opens the same
 
       expect read_file("piece.txt") == whole[..size]
     }
-  })
-}
-
-// Returns none if the file is refused.
-fn screen_on_opening() -> Text? {
-  program = start_command("piece.txt", has_terminal: true)
-  if program.wait_for_exit(100ms) is some(exit_code) {
-    expect exit_code == 1
-    return none
-  }
-
-  shown = screen(program)
-  program.type_text("q")
-  expect program.wait_for_exit(2s) == 0
-  shown
-}
-
-const comment_warning = "The next change will drop the comments that you added to this file."
-
-const commented_piece = """
-  # Telu, for Friday
-  strokes: 2
-  leap: 3
-  melody: 3 4 5 3
-  pinned:
-  polos: 3 . 5 .
-  sangsih: . 4 . 3
-
-  """
-
-test "the screen warns of an added comment for as long as nothing changes" {
-  play(() => {
-    bare = commented_piece.trim_prefix("# Telu, for Friday\n")
-    text = each(commented_piece, bare.replace("5 3\n", "5 3 # slowly\n"))
-    write_file("piece.txt", text)
-    program = open_piece()
-    for (keys, shown) in [
-      ("", "Saved"),
-      (right, "Pulse 2"),
-      ("vy", "Copied"),
-      ("uw", "sheet was"),
-    ] {
-      press(program, keys, shown)
-      wait(1s)
-      expect screen(program).contains(comment_warning)
-    }
-
-    program.type_text("q")
-    expect program.wait_for_exit(2s) == 0 and read_file("piece.txt") == text
-  })
-}
-
-test "the next change drops the comment and the warning, for good" {
-  play(() => {
-    write_file("piece.txt", commented_piece)
-    program = open_piece()
-    press(program, "]", "Strokes in a row: 3")
-    expect not screen(program).contains("comment")
-    expect becomes_true(1s, () => piece_has("strokes: 3") and not piece_has("Telu"))
-    expect not screen(open_piece()).contains("comment")
-
-    press(program, "u", "Strokes in a row: 2")
-    wait(1s)
-    expect not screen(program).contains("comment")
-  })
-}
-
-test "a change that's undone before it's saved leaves the comment, and the warning" {
-  play(() => {
-    write_file("piece.txt", commented_piece)
-    program = open_piece()
-    program.type_text("]u")
-    wait(1s)
-    expect screen(program).contains(comment_warning) and read_file("piece.txt") == commented_piece
-  })
-}
-
-test "the program's own comment about broken limits brings no warning" {
-  play(() => {
-    open_piece().type_text("3453q")
-    expect becomes_true(1s, () => piece_has("# These limits are broken on 4 pulses."))
-    expect not screen(open_piece()).contains("comment")
   })
 }
