@@ -1,28 +1,14 @@
-// A Session runs the view with no terminal.
 import random
 import ./cells
 import ./keystrokes {
   backspace, delete, divide_figure, down, end, escape, go_to, home, left, mark, page_up,
   repeats_keys, right, up,
 }
-import ./samples { pulses_of, text_of }
-import ./score { Lane, Limits, Note, Player, Pulse, Score }
-
-fn render(edit session: ui.Session, edit app: App) -> tui.Frame {
-  session.render((edit provider) => with ui.View = edit provider { _ = show(edit app, :saved) })
-}
-
-fn frame_after(keys: Str, size: (Int, Int) = (80, 24)) -> tui.Frame {
-  var app = App.new(Score {}), session = ui.Session.new(size)
-  session.send_keys(keys)
-  render(edit session, edit app)
-}
-
-// The rest of each row of the sheet that begins with `label`, with single spaces between its words.
-fn rows_after(keys: Str, label: Str) -> List<Text> {
-  frame_after(keys).text().cut_text("─".repeat(80)).0.lines().filter_map(line => {
-    (try line.trim_start().strip_prefix(label)).words().list().join(" ")
-  })
+import ./samples { pulses_of }
+import ./score { Lane, Limits, Note, Pulse, Score }
+import ./sessions {
+  app_after, frame_after, highlighted_after, marked_after, melody_after, part_after, pins_after,
+  pulses_after, render, rows_after, says_after,
 }
 
 test "digits enter keys, and 0 is the tenth" {
@@ -194,17 +180,6 @@ test "a screen of any size can be drawn" (columns: u8, rows: u8) {
   _ = frame_after("12-.0".repeat(9), (Int(columns), Int(rows)))
 }
 
-// The first and last pulse that the screen gives for the passage, as in "2 to 4".
-fn marked_after(keys: Str) -> Text? {
-  (_, rest) = frame_after(keys).text().cut_text("Marked ")
-  (try rest).words().list()[..3].join(" ")
-}
-
-// What's highlighted in each row of the screen, with single spaces between its words.
-fn highlighted_after(keys: Str) -> List<Text> {
-  ui.highlighted_text(frame_after(keys)).lines().map(line => line.words().list().join(" "))
-}
-
 test "the passage runs from the mark to the cursor, either way, and is highlighted" {
   keys = each("56789{home}{right}v{right}{right}", "56789{left}{left}v{left}{left}")
   expect highlighted_after(keys) == ["6 7 8", "Marked 2 to 4"]
@@ -247,15 +222,6 @@ test "a key that comes right after Esc isn't lost, but with nothing marked Alt d
   expect rows_after("567{home}{escape}x{escape}b{escape}1", "Polos") == ["!5 !6 !7"]
 }
 
-fn app_after(keys: Str) -> App {
-  var app = App.new(Score {}), session = ui.Session.new((80, 24))
-  session.send_keys(keys)
-  _ = render(edit session, edit app)
-  app
-}
-
-fn pulses_after(keys: Str) -> List<Pulse> { app_after(keys).score.pulses }
-
 test "a passage's notes are placed and pinned together, in one step, and stay marked" {
   (key, letter) = each((up, "p"), (down, "s"), ("b", "b"))
   keys = "12-.34{mark(2, 5)}{key}"
@@ -282,20 +248,6 @@ test "the whole cycle can be deleted, and brought back" {
   expect pulses_after("123v{home}xu") == pulses_of("1 2 3")
 }
 
-fn melody_after(keys: Str) -> Text { text_of(pulses_after(keys).map(pulse => pulse.sign())) }
-
-// The pinned pulses, counted from 1.
-fn pins_after(keys: Str) -> List<Int> {
-  var pins = List<Int>()
-  for at, pulse in pulses_after(keys) {
-    if pulse.is_pinned() { pins.push(at + 1) }
-  }
-
-  pins
-}
-
-fn says_after(keys: Str, text: Str) -> Bool { frame_after(keys).text().contains(text) }
-
 test "h and l move a passage's notes by one key, with their lanes and pins" {
   keys = "12-340{go_to(2)}{down}{mark(2, 5)}"
   expect pulses_after("{keys}h") == pulses_of("1 3s - 4 5 10")
@@ -321,11 +273,6 @@ test "a passage is moved, pinned and freed, until typing drops its mark" {
   expect pins_after(keys).is_empty()
   keys += "5"
   expect melody_after(keys) == "5 8 - 9" and marked_after(keys) is none
-}
-
-// A player's part, with its brackets written out.
-fn part_after(keys: Str, player: Player) -> Text {
-  text_of(app_after(keys).parts[Int(player)].cells.flat_map(cell => cell.signs.repeat(cell.times)))
 }
 
 test "a divided figure is copied, repeated and moved to another pitch" {
