@@ -1,6 +1,10 @@
 import random
+import ./keystrokes { divide_figure, down, go_to, home, mark, up }
 import ./samples { pulses_of }
 import ./score { Lane }
+import ./sessions {
+  app_after, marked_after, part_after, pins_after, pulses_after, rows_after, says_after,
+}
 
 // Matches the passage from `first` up to `end`.
 fn matched(pulses: [Pulse], first: Size, end: Size) -> (List<Pulse>, Outcome) {
@@ -96,4 +100,55 @@ test "every passage of a cycle is matched as the slow model matches it" (seed: u
       expect matched(pulses, first, end) == matched_slowly(pulses, first, end)
     }
   }
+}
+
+// The rest match by the keys, as the composer does.
+const four_returns = "34535435567576574564654634535435"
+
+test "m divides a figure wherever it returns, in one step" {
+  keys = "{four_returns}{divide_figure}v{home}m"
+  expect says_after(keys, "3 matched, 0 skipped") and says_after(keys, "Pulse 1 of 32")
+  expect part_after(keys, :polos)
+    == "3 4 . 3 . 4 3 . 5 6 . 5 . 6 5 . 4 5 . 4 . 5 4 . 3 4 . 3 . 4 3 ."
+  expect pins_after(keys).size == 32 and marked_after(keys) is none
+  expect pulses_after("{keys}u")
+    == pulses_of("3p 4b 5s 3p 5s 4b 3p 5s 5 6 7 5 7 6 5 7 4 5 6 4 6 5 4 6 3 4 5 3 5 4 3 5")
+}
+
+test "m skips a return in which a pinned note would move, and goes to that pin" {
+  keys = "{four_returns}{go_to(11)}{up}{go_to(17)}{up}{divide_figure}v{home}m"
+  expect says_after(keys, "2 matched, 1 skipped") and says_after(keys, "Pulse 11 of 32")
+  figure = "3p 4b 5s 3p 5s 4b 3p 5s"
+  expect pulses_after(keys)
+    == pulses_of("{figure} 5 6 7p 5 7 6 5 7 4p 5b 6s 4p 6s 5b 4p 6s {figure}")
+}
+
+test "a return may cross the end of the cycle, and a note is pinned if either was" {
+  keys = "6345.45{go_to(3)}b{go_to(4)}{down}p{go_to(6)}{up}{mark(2, 4)}m"
+  expect says_after(keys, "1 matched, 0 skipped") and pins_after(keys) == [3, 6, 7]
+  expect part_after(keys, :polos) == ". 3 4 . . 4 5"
+  expect part_after(keys, :sangsih) == "6 . 4 5 . . 5"
+}
+
+test "returns don't overlap each other or the passage" {
+  keys = "3333333{go_to(2)}{down}{mark(1, 2)}m"
+  expect says_after(keys, "2 matched, 0 skipped") and pins_after(keys) == [2, 4, 6]
+  expect part_after(keys, :sangsih) == ". 3 . 3 . 3 ."
+}
+
+test "a return has its holds and rests in the same places" {
+  keys = "3-45.67-8{mark(1, 3)}{down}m"
+  expect says_after(keys, "1 matched, 0 skipped")
+  expect part_after(keys, :sangsih) == "3 - 4 . . . 7 - 8"
+}
+
+test "m asks for a passage, and drops the mark even if there's no return" {
+  expect says_after("33m", "Mark a passage")
+  expect says_after("3..vm", "0 matched, 0 skipped") and marked_after("3..vm") is none
+  expect app_after("3..vm").cursor == 3
+}
+
+test "limits that a matching breaks are flagged" {
+  keys = "12.89.{mark(1, 2)}{down}m"
+  expect rows_after(keys, "Sangsih") == ["!1* 2* . !8* 9* ."]
 }
