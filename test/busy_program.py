@@ -1,11 +1,9 @@
 #!/usr/bin/env python3
 """Types faster than the built program can keep up, which only real time can show."""
-import os, re, signal, tempfile, time
+import os, re, signal, time
 from pathlib import Path
-from terminals import Run, melody_in, wait_until
+from terminals import END, HOME, Run, melody_in, run_checks, wait_until
 
-FOLDER = os.getcwd()
-HOME, END = b"\x1b[H", b"\x1b[F"
 NOTES = list("34535435") * 512
 
 
@@ -87,13 +85,11 @@ def a_report_that_ends_while_it_is_busy():
     assert "strokes: 32\nleap: 1\n" in Path("s.txt").read_text()
 
 
-signal.alarm(240)
-for check, *arguments in [
-    (ending_with_keys_waiting, signal.SIGHUP),
-    (ending_with_keys_waiting, signal.SIGTERM),
-    (holding_a_key,),
-    (a_signal_during_a_slow_completion,),
-    (a_report_that_ends_while_it_is_busy,),
-]:
-    os.chdir(tempfile.mkdtemp(dir=FOLDER))
-    check(*arguments)
+run_checks(
+    240,
+    lambda: ending_with_keys_waiting(signal.SIGHUP),
+    lambda: ending_with_keys_waiting(signal.SIGTERM),
+    holding_a_key,
+    a_signal_during_a_slow_completion,
+    a_report_that_ends_while_it_is_busy,
+)

@@ -1,11 +1,11 @@
 #!/usr/bin/env python3
 """Divides long cycles in the built program, and checks the saved parts with none of its code."""
-import fcntl, os, pty, random, re, signal, struct, sys, termios, time
+import random, re, signal, sys, time
+from terminals import END, ESC, HOME, Run
 
 # The longest gong cycles have about a thousand pulses.
 PULSES = int(sys.argv[1]) if len(sys.argv) > 1 else 2048
 
-ESC, HOME, END = b"\x1b", b"\x1b[H", b"\x1b[F"
 DOWN, RIGHT, LEFT = b"\x1b[B", b"\x1b[C", b"\x1b[D"
 PAGE_DOWN = b"\x1b[6~"  # It moves by 16 pulses.
 
@@ -14,20 +14,9 @@ LONGEST = b"34" + (HOME + b"v" + END + b"yP" + ESC) * 11
 
 
 def type_on_terminal(path, keys):
-    child, terminal = pty.fork()
-    if child == 0:
-        os.execve(os.environ["PROGRAM"], ["kotekan", path], {**os.environ, "TERM": "xterm"})
-    fcntl.ioctl(terminal, termios.TIOCSWINSZ, struct.pack("HHHH", 24, 80, 0, 0))
-    output = b""
-    while b"Melody" not in output:
-        output += os.read(terminal, 65536)
-    os.write(terminal, keys + b"q")
-    try:
-        while os.read(terminal, 65536):
-            pass
-    except OSError:  # Linux reports the end of a terminal's output as an error.
-        pass
-    assert os.waitpid(child, 0)[1] == 0
+    run = Run(path)
+    run.press(keys, b"")
+    assert run.quit(120) == 0
 
 
 def written_out(text, heading):

@@ -1,10 +1,8 @@
 #!/usr/bin/env python3
 """What a simulated terminal can't show: the built program on a real one, which may be closed."""
-import os, resource, signal, tempfile
+import os, resource, signal
 from pathlib import Path
-from terminals import Run, melody_in, wait_until
-
-FOLDER = os.getcwd()
+from terminals import Run, melody_in, new_folder, run_checks, wait_until
 
 
 def closing_the_terminal():
@@ -29,7 +27,7 @@ def closing_several_together():
 
 
 def a_linked_rescue_folder():
-    elsewhere = tempfile.mkdtemp(dir=FOLDER)
+    elsewhere = new_folder()
     os.symlink(elsewhere, "kotekan-rescue")
     run = Run("missing/s.txt")
     run.press(b"345", b"Not saved")
@@ -38,7 +36,7 @@ def a_linked_rescue_folder():
 
 
 def a_sheet_of_a_score_elsewhere():
-    run = Run(tempfile.mkdtemp(dir=FOLDER) + "/s.txt")
+    run = Run(new_folder() + "/s.txt")
     os.mkfifo("kotekan-sheet.txt")
     run.press(b"345w", b"Move it first")
     os.remove("kotekan-sheet.txt")
@@ -72,15 +70,13 @@ def every_signal():
         assert found == (exit_code, "3 4 5"), f"signal {number} gave {found}"
 
 
-signal.alarm(120)
 resource.setrlimit(resource.RLIMIT_CORE, (0, 0))
-for check in [
+run_checks(
+    120,
     closing_the_terminal,
     closing_several_together,
     a_linked_rescue_folder,
     a_sheet_of_a_score_elsewhere,
     a_score_that_links_to_the_sheet,
     every_signal,
-]:
-    os.chdir(tempfile.mkdtemp(dir=FOLDER))
-    check()
+)

@@ -1,10 +1,8 @@
 #!/usr/bin/env python3
 """Ends the built program on a terminal that takes no output, which a simulated one always does."""
-import itertools, os, re, signal, tempfile, termios, time
+import itertools, os, re, signal, termios, time
 from pathlib import Path
-from terminals import Run, wait_until
-
-FOLDER = os.getcwd()
+from terminals import HOME, Run, new_folder, run_checks, wait_until
 
 
 def stopped(run):
@@ -25,7 +23,7 @@ def stopped_while_suspended(run):
 BLOCKS = [stopped, unread, stopped_while_suspended]
 
 # What comes next. All but the first give the program something to write.
-EVENTS = [b"", b"\x1b[H", b"q", b"\x03", b"\x1a", signal.SIGWINCH, signal.SIGCONT]
+EVENTS = [b"", HOME, b"q", b"\x03", b"\x1a", signal.SIGWINCH, signal.SIGCONT]
 ENDINGS = [signal.SIGTERM, signal.SIGINT, signal.SIGUSR1, signal.SIGHUP]
 
 
@@ -33,7 +31,7 @@ def a_signal_keeps_the_work():
     """The runs go side by side, since each waits a while for its terminal."""
     runs = {}
     for case in itertools.product(BLOCKS, EVENTS, ENDINGS):
-        os.chdir(tempfile.mkdtemp(dir=FOLDER))
+        os.chdir(new_folder())
         runs[case] = (Run("no/s.txt"), Path.cwd() / "kotekan-rescue")
         runs[case][0].press(b"345", b"")
     for (block, _, _), (run, _) in runs.items():
@@ -73,7 +71,4 @@ def quitting_waits_for_the_terminal():
     assert run.exit_code() == 1 and b"  3 4 5" in printed and b"kotekan-rescue/1.txt" in printed
 
 
-signal.alarm(120)
-for check in [a_signal_keeps_the_work, quitting_waits_for_the_terminal]:
-    os.chdir(tempfile.mkdtemp(dir=FOLDER))
-    check()
+run_checks(120, a_signal_keeps_the_work, quitting_waits_for_the_terminal)

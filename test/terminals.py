@@ -1,9 +1,24 @@
 """Runs the built program on a real terminal, for the other scripts."""
-import fcntl, os, pty, re, select, signal, struct, termios, time
+import fcntl, os, pty, re, select, signal, struct, tempfile, termios, time
 from pathlib import Path
 
+FOLDER = os.getcwd()
+
+ESC, HOME, END = b"\x1b", b"\x1b[H", b"\x1b[F"
 END_OF_FRAME = b"\x1b[?2026l"
 TIOCGPTN = 0x80045430  # Asks Linux for a terminal's number.
+
+
+def new_folder():
+    return tempfile.mkdtemp(dir=FOLDER)
+
+
+def run_checks(seconds, *checks):
+    """Calls each check in an empty folder, and fails if together they take longer than this."""
+    signal.alarm(seconds)
+    for check in checks:
+        os.chdir(new_folder())
+        check()
 
 
 def wait_until(is_done):
@@ -14,7 +29,7 @@ def wait_until(is_done):
 
 
 class Run:
-    def __init__(self, path):
+    def __init__(self, path, expected=b"Melody"):
         self.child, self.terminal = pty.fork()
         if self.child == 0:
             # Whatever started the tests may have been ignoring these.
@@ -23,7 +38,7 @@ class Run:
             os.execve(os.environ["PROGRAM"], ["kotekan", path], {**os.environ, "TERM": "xterm"})
         fcntl.ioctl(self.terminal, termios.TIOCSWINSZ, struct.pack("HHHH", 24, 80, 0, 0))
         self.output, self.drawn, self.rows = b"", 0, [[" "] * 80 for _ in range(24)]
-        self.press(b"", b"Melody")
+        self.press(b"", expected)
 
     def has_shown(self, text):
         while text not in self.output and select.select([self.terminal], [], [], 0)[0]:
@@ -69,6 +84,12 @@ class Run:
         number = struct.unpack("I", fcntl.ioctl(self.terminal, TIOCGPTN, bytes(4)))[0]
         self.far_end = os.open(f"/dev/pts/{number}", os.O_RDWR | os.O_NOCTTY)
         termios.tcflow(self.far_end, termios.TCOOFF)
+
+    def quit(self, seconds):
+        """Presses q, and returns the exit code. The program has this long to end."""
+        self.press(b"q", b"")
+        assert not self.watch(seconds), "it hung"
+        return self.exit_code()
 
     def end_by(self, number):
         """For SIGHUP, this closes the terminal."""
