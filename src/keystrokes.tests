@@ -6,6 +6,8 @@ pub const down = "\x1b[B"
 pub const home = "\x1b[H"
 pub const end = "\x1b[F"
 pub const page_up = "\x1b[5~"
+pub const page_down = "\x1b[6~"
+pub const insert = "\x1b[2~"
 pub const backspace = "\x7f"
 pub const delete = "\x1b[3~"
 pub const escape = "\x1b"

@@ -64,3 +64,8 @@ pub fn pins_after(keys: Str) -> List<Int> {
 pub fn part_after(keys: Str, player: Player) -> Text {
   text_of(app_after(keys).parts[Int(player)].cells.flat_map(cell => cell.signs.repeat(cell.times)))
 }
+
+// The first pulse's number in each system of a screen or a sheet.
+pub fn system_starts(text: Str) -> List<Int> {
+  text.lines().filter_map(line => (try line.trim().strip_prefix("╷")).cut(' ').0.to_int())
+}

@@ -1,10 +1,11 @@
 import random
 import ./cells
-import ./keystrokes { backspace, down, end, escape, home, left, page_up, right, up }
+import ./keystrokes { backspace, down, end, escape, home, insert, left, page_up, right, up }
 import ./samples { pulses_of }
 import ./score { Lane, Limits, Note, Pulse, Score }
 import ./sessions {
-  app_after, frame_after, highlighted_after, marked_after, render, rows_after, says_after,
+  app_after, frame_after, highlighted_after, marked_after, pulses_after, render, rows_after,
+  says_after, system_starts,
 }
 
 test "digits enter keys, and 0 is the tenth" {
@@ -30,6 +31,25 @@ test "a long melody is wrapped, and Page Up goes to the system above" {
 test "the page follows the cursor" {
   expect ui.highlighted_text(frame_after("{"1".repeat(400)}7{left}")).trim() == "7"
   expect frame_after("{"1".repeat(400)}{home}{right}").text().contains("Pulse 2 of 400")
+}
+
+test "an empty cycle shows one system, with its end and no numbers" {
+  expect rows_after("", "Melody") == ["↺"] and not says_after("", "╷")
+}
+
+test "the screen turns by whole screenfuls, and the end of a full system stays on it" {
+  var keys = "12".repeat(16)
+  expect system_starts(frame_after(keys).text()) == [1, 17]
+  expect rows_after(keys, "Melody")[1].ends_with("↺")
+  keys += "3"
+  expect system_starts(frame_after(keys).text()) == [33]
+  keys += "{left}{left}"
+  expect system_starts(frame_after(keys).text()) == [1, 17]
+  expect says_after(keys, "Pulse 32 of 33") and not says_after(keys, "↺")
+  keys += page_up
+  expect says_after(keys, "Pulse 16 of 33")
+  keys += insert
+  expect says_after(keys, "Pulse 16 of 34") and pulses_after(keys)[15] == :rest
 }
 
 test "a new note waits in the polos lane, and one that's moved is pinned" {

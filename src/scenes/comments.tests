@@ -40,6 +40,22 @@ test "the screen warns of an added comment for as long as nothing changes" {
   })
 }
 
+test "keys that could have changed the score, but didn't, leave the warning and the file" {
+  play(() => {
+    text = "# Telu\nstrokes: 1\nleap: 3\nmelody: 3 4\npinned:\npolos: 3 .\nsangsih: . 4\n"
+    write_file("piece.txt", text)
+    program = open_piece()
+    for key in ["[", "O", "c", "P"] {
+      program.type_text(key)
+      wait(1s)
+      expect screen(program).contains(comment_warning)
+    }
+
+    program.type_text("q")
+    expect program.wait_for_exit(2s) == 0 and read_file("piece.txt") == text
+  })
+}
+
 test "the next change drops the comment and the warning, for good" {
   play(() => {
     write_file("piece.txt", commented_piece)

@@ -16,8 +16,8 @@ pub fn play(scene: fn()) { scenarios.run(main.main, autostart: false, scene) }
 const leave_screen = "\x1b[?1049l"
 
 // A terminal, with the screen and the modes that this output gives it.
-pub fn terminal_after(output: Str) -> tui.Pane {
-  var pane = tui.Pane.new(80, 24, 0)
+pub fn terminal_after(output: Str, columns: Size = 80) -> tui.Pane {
+  var pane = tui.Pane.new(columns, 24, 0)
   _ = pane.push(output.bytes)
   pane
 }

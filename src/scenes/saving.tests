@@ -1,11 +1,13 @@
 // Saving while the editor runs, and what the screen says about it.
 import server/scenarios {
-  becomes_true, remove_file, set_disk_fault, start_command, wait, write_file,
+  becomes_true, read_file, remove_file, set_disk_fault, start_command, wait, write_file,
 }
-import /src/keystrokes { ctrl_z, home }
+import /src/keystrokes { ctrl_z, home, right }
+import /src/samples { pulses_of }
+import /src/score { Score }
 import ./helpers {
   Other, Step, contents_of, has_left_screen, has_printed, open_piece, piece_has, piece_opens_as,
-  play, press, screen, take_steps,
+  play, press, score_in, screen, take_steps,
 }
 
 with scenarios
@@ -23,6 +25,19 @@ test "the last keys are saved before Ctrl-Z suspends the program" {
     program.type_text("12{ctrl_z}")
     expect becomes_true(1s, () => has_left_screen(program))
     expect piece_has("1 2")
+  })
+}
+
+test "Ctrl-Z keeps the mark" {
+  play(() => {
+    program = open_piece()
+    program.type_text("345{home}v{right}{ctrl_z}")
+    expect becomes_true(1s, () => has_left_screen(program))
+    program.signal(:cont)
+    press(program, "", "Marked 1 to 2")
+    program.type_text("bq")
+    expect program.wait_for_exit(2s) == 0
+    expect score_in("piece.txt") == Score { pulses: pulses_of("3b 4b 5") }
   })
 }
 
@@ -87,6 +102,47 @@ test "O drops the mark, and still overwrites the file, even right after Esc" {
     expect screen(program).contains("Marked 2 to 2")
     press(program, each("O", "\x1bO"), "Saved")
     expect piece_has("1 2") and not screen(program).contains("Marked")
+  })
+}
+
+test "O stops a rehearsal when it overwrites the file, and isn't a step of undo" {
+  play(() => {
+    program = open_piece()
+    program.type_text("345")
+    expect becomes_true(1s, () => piece_has("3 4 5"))
+    write_file("piece.txt", "my list")
+    press(program, "", "Not saved")
+    program.type_text(" ")
+    wait(1s)
+    press(program, "O", "Saved")
+    stopped = screen(program)
+    wait(500ms)
+    expect screen(program) == stopped and piece_has("melody:\n  3 4 5\n")
+
+    program.type_text("uq")
+    expect program.wait_for_exit(2s) == 0 and piece_has("melody:\n  3 4\n")
+  })
+}
+
+test "O keeps the mark if there's nothing to overwrite" {
+  play(() => {
+    program = open_piece()
+    press(program, "345{home}v{right}", "Marked 1 to 2")
+    press(program, "", "Saved")
+    program.type_text("O")
+    wait(1s)
+    expect screen(program).contains("Marked 1 to 2")
+  })
+}
+
+test "Alt and O in one sequence drop the mark, but don't overwrite the file" {
+  play(() => {
+    program = open_piece()
+    write_file("piece.txt", "my list")
+    press(program, "12v", "O overwrites it")
+    program.type_text("\x1b[79;3u")
+    wait(1s)
+    expect read_file("piece.txt") == "my list" and not screen(program).contains("Marked")
   })
 }
 

@@ -1,10 +1,12 @@
 // Writing the practice sheet with w.
 import server/scenarios { read_file, set_disk_fault, wait, write_file }
-import /src/keystrokes { down, end, figure_keys, home, repeats_keys, right }
+import /src/keystrokes { down, end, figure_keys, home, page_down, repeats_keys, right }
 import /src/samples { pulses_of }
 import /src/score { Pulse, Score }
+import /src/sessions { system_starts }
 import ./helpers {
   Other, all_files, contents_of, open_piece, play, press, score_in, screen, sheet_name,
+  terminal_after,
 }
 
 with scenarios
@@ -49,6 +51,19 @@ test "the sheet is the same on a terminal of any size" {
     wait(100ms)
     program.type_text("{repeats_keys}wq")
     expect program.wait_for_exit(2s) == 0 and read_file(sheet_name) == samples.repeats_sheet
+  })
+}
+
+test "a system on the screen doubles at 142 columns, but the sheet's doesn't" {
+  play(() => {
+    (columns, title) = each((141, "Pulse 17 of 40"), (142, "Pulse 33 of 40"))
+    program = open_piece()
+    program.resize(columns, 24)
+    wait(100ms)
+    program.type_text("{"12".repeat(20)}{home}{page_down}w")
+    wait(1s)
+    expect terminal_after(program.terminal_output(), columns).frame(0).text().contains(title)
+    expect system_starts(read_file(sheet_name) else "") == [1, 17, 33]
   })
 }
 

@@ -150,6 +150,18 @@ test "Ctrl-C and Ctrl-Z work right after an Esc that drops the mark" {
   })
 }
 
+test "Alt and an arrow in one sequence work only with a mark, and Ctrl and an arrow never do" {
+  play(() => {
+    (alt_right, ctrl_right) = ("\x1b[1;3C", "\x1b[1;5C")
+    program = open_piece()
+    press(program, "345{home}{alt_right}v{ctrl_right}", "Marked 1 to 1")
+    wait(1s)
+    expect screen(program).contains("Pulse 1 of 3") and screen(program).contains("Marked 1 to 1")
+    press(program, alt_right, "Pulse 2 of 3")
+    expect not screen(program).contains("Marked")
+  })
+}
+
 test "Esc, P and 7 together are three keys, and those that follow still work" {
   play(() => {
     program = open_piece("s.txt")
