@@ -32,7 +32,6 @@ pub type Command =
   | redo
   | toggle_rehearsal
   | toggle_mark
-  | drop_mark
   | transpose(Direction)
   | copy_passage
   | paste
@@ -74,7 +73,7 @@ pub type App {
   claim @cursor <= @score.pulses.size
   claim if @mark is some(at) { at < @score.pulses.size }
   // The parts on the screen are never stale. The exceptions are the private steps of `apply`.
-  claim every method except [perform, perform_on, paste, restore, complete] {
+  claim every method except [perform_at_cursor, perform_on_passage, paste, restore, complete] {
     if (old self).has_fresh_parts() { @has_fresh_parts() }
   }
 
@@ -109,7 +108,7 @@ type Kind = looks | divides | writes | recalls
 spec fn kind_of(command: Command) -> Kind {
   match command {
     :step(_) | :go_to_start | :go_to_end | :go_to_next_flag | :toggle_rehearsal => :looks
-    :toggle_mark | :drop_mark | :copy_passage => :looks
+    :toggle_mark | :copy_passage => :looks
     :place(_) | :toggle_pin | :complete | :match_returns => :divides
     :change_stroke_limit(_) | :change_leap_limit(_) => :divides
     :enter(_) | :insert_rest | :delete | :delete_previous | :transpose(_) | :paste => :writes
@@ -255,7 +254,12 @@ pub fn App.apply(edit self, command: Command) {
   before = @version()
   @notice = none
   if command is not :toggle_rehearsal { @is_rehearsing = false }
-  if @passage() is some(passage) { @perform_on(passage, command) } else { @perform(command) }
+  if @passage() is some(passage) {
+    @perform_on_passage(passage, command)
+  } else {
+    @perform_at_cursor(command)
+  }
+
   if @score == before.score.value { return }
 
   @parts = parts_of(@score)
@@ -269,9 +273,17 @@ pub fn App.apply(edit self, command: Command) {
   }
 }
 
-// Writing the sheet ends a mark or a rehearsal, as a command does.
-pub fn App.report_sheet(edit self, outcome: practice_sheet.Outcome) {
+// Drops the mark, stops a rehearsal and clears the answer to the last command.
+pub fn App.return_to_editing(edit self) {
   // Nothing else changes, so it isn't a step of undo.
+  claim identical(self, App { ..old self, mark: none, is_rehearsing: false, notice: none })
+
+  @mark = none
+  @is_rehearsing = false
+  @notice = none
+}
+
+pub fn App.report_sheet(edit self, outcome: practice_sheet.Outcome) {
   claim identical(self, App {
     ..old self,
     mark: none,
@@ -279,7 +291,7 @@ pub fn App.report_sheet(edit self, outcome: practice_sheet.Outcome) {
     notice: :sheet(outcome),
   })
 
-  @apply(:drop_mark)
+  @return_to_editing()
   @notice = :sheet(outcome)
 }
 
@@ -297,9 +309,10 @@ fn App.restore(edit self, version: Version) {
 }
 
 // What each command does while a passage is marked.
-fn App.perform_on(edit self, passage: Passage, command: Command) {
+fn App.perform_on_passage(edit self, passage: Passage, command: Command) {
   match command {
-    :step(_) | :go_to_start | :go_to_end | :go_to_next_flag => @perform(command)
+    // The cursor is one end of the passage, so moving it as usual stretches that.
+    :step(_) | :go_to_start | :go_to_end | :go_to_next_flag => @perform_at_cursor(command)
     :toggle_mark => @mark = none
     :place(lane) => passage.place(edit @score, lane)
     :toggle_pin => passage.toggle_pins(edit @score)
@@ -322,14 +335,16 @@ fn App.perform_on(edit self, passage: Passage, command: Command) {
       @cursor = outcome.first_pin else @cursor
       @notice = :matched(outcome)
     }
+    // The rest have no use for a passage.
     else => {
       @mark = none
-      @perform(command)
+      @perform_at_cursor(command)
     }
   }
 }
 
-fn App.perform(edit self, command: Command) {
+// What each command does while nothing is marked.
+fn App.perform_at_cursor(edit self, command: Command) {
   proved require @mark is none or kind_of(command) is :looks
 
   end = @score.pulses.size
@@ -367,7 +382,6 @@ fn App.perform(edit self, command: Command) {
       if @cursor == end { @cursor = 0 }
     }
     :toggle_mark => if end > 0 { @mark = min(@cursor, end - 1) }
-    :drop_mark => {}
     :transpose(_) | :copy_passage | :match_returns => @notice = :needs_passage
     :paste => @paste(@cursor)
   }

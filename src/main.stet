@@ -61,7 +61,7 @@ fn autosave(edit state: State) {
 
   if status is :changed_elsewhere and ui.is_pressed(:char('O')) {
     state.document.save(state.app.score, overwrites: true)
-    state.app.apply(:drop_mark)
+    state.app.return_to_editing()
   }
 }
 

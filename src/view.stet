@@ -119,14 +119,14 @@ fn handle(edit app: App, edit wants_sheet: Bool, event: tui.Event, system_width:
   match mods {
     :plain => {}
     // Alt and a key count as Esc and that key, even where a terminal sends them another way.
-    :alt if is_marked => app.apply(:drop_mark)
+    :alt if is_marked => app.return_to_editing()
     else => return false
   }
 
   match key {
     :char('q') => ui.quit()
     :char('w') => wants_sheet = true
-    :escape if not is_marked => return false
+    :escape if is_marked => app.return_to_editing()
     else => app.apply(command_for(key, system_width) else return false)
   }
 
@@ -278,7 +278,6 @@ fn command_for(key: tui.Key, system_width: Size) -> Command? {
     :char('r') => :redo
     :char(' ') => :toggle_rehearsal
     :char('v') => :toggle_mark
-    :escape => :drop_mark
     :char('m') => :match_returns
     :char('y') => :copy_passage
     :char('P') => :paste
