@@ -19,6 +19,7 @@ import ./practice_sheet
 import ./rescue
 import ./signals
 import ./view
+import ./workspace { Workspace }
 
 // Divides a melody between two players, and keeps their parts in FILE.
 data Options { file: cli.File }
@@ -27,64 +28,47 @@ Options is cli.Cli { file as "FILE" }
 
 // Nothing writes a file but a save, a rescue or the sheet, and only these functions do those.
 claim never uses files except [files.read, Document.save, rescue.save_copy, practice_sheet.write]
-claim never uses Document.save except [autosave, save_or_rescue]
+claim never uses Document.save except [Workspace.save, Workspace.overwrite_file]
+claim never uses Workspace.save except [autosave, save_or_rescue]
+claim never uses Workspace.overwrite_file except [autosave]
 claim never uses rescue.save_copy except [save_or_rescue]
-claim never uses practice_sheet.write except [write_sheet]
+claim never uses practice_sheet.write except [Workspace.write_sheet]
 
 // How long the program has to finish after a signal such as SIGTERM. That includes the rest of the
 // command that it's in, and on a very long cycle a command and a save each take many seconds.
 const time_to_stop = 1m
 const save_interval = 500ms
 
-type State { app: App, document: Document }
-
 // A save that fails is tried again, so the composer can free some room and carry on.
-fn autosave(edit state: State) {
+fn autosave(edit workspace: Workspace) {
   // It saves the score on the screen, and over someone else's work only if O was pressed.
   claim before Document.save(_, score, overwrites) {
-    score == old state.app.score
+    score == old workspace.app.score
       and (not overwrites or ui.is_pressed(key: :char('O')) returned true)
   }
 
-  status = state.document.status(state.app.score)
-  if state.document.needs_save(state.app.score) {
-    if ui.every("save", save_interval) { state.document.save(state.app.score) }
+  status = workspace.status()
+  if workspace.needs_save() {
+    if ui.every("save", save_interval) { workspace.save() }
 
     // No timer runs while the program is suspended, so save first, and then pass the key on.
     ui.intercept_keys(event => {
-      if event is :key(:char('z'), :ctrl) { state.document.save(state.app.score) }
+      if event is :key(:char('z'), :ctrl) { workspace.save() }
       false
     })
   } else if ui.every("check", save_interval) {
-    state.document.check_file()
+    workspace.document.check_file()
   }
 
-  if status is :changed_elsewhere and ui.is_pressed(:char('O')) {
-    state.document.save(state.app.score, overwrites: true)
-    state.app.return_to_editing()
-  }
+  if status is :changed_elsewhere and ui.is_pressed(:char('O')) { workspace.overwrite_file() }
 }
 
-fn write_sheet(edit state: State) {
-  // **The sheet** is of what's on the screen, and writing it changes nothing in the score.
-  claim before practice_sheet.write(shown, score_path) {
-    identical(shown, old state.app) and score_path == old state.document.path
-  }
-
-  claim state.app.score == old state.app.score and state.app.cursor == old state.app.cursor
-  claim any practice_sheet.write(_, _) returned outcome { state.app.notice == :sheet(outcome) }
-
-  state.app.report_sheet(practice_sheet.write(state.app, state.document.path))
-}
-
-fn run_view(edit state: State) -> ui.Ending {
+fn run_view(edit workspace: Workspace) -> ui.Ending {
   // The mouse is ignored. But unless it's asked for, a terminal sends the wheel as ↑ and ↓.
   options = ui.Options { uses_mouse: true }
-  ui.run(edit state, options, (edit draft, edit provider) => with ui.View = edit provider {
-    status = draft.document.status(draft.app.score)
-    has_comments_to_lose = draft.document.has_comments_to_lose(draft.app.score)
-    wants_sheet = view.show(edit draft.app, status, has_comments_to_lose)
-    if wants_sheet { write_sheet(edit draft) }
+  ui.run(edit workspace, options, (edit draft, edit provider) => with ui.View = edit provider {
+    wants_sheet = view.show(edit draft.app, draft.status(), draft.has_comments_to_lose())
+    if wants_sheet { draft.write_sheet() }
     autosave(edit draft)
     Keys.set_uses_escape(draft.app.passage() is not none)
   })
@@ -95,32 +79,32 @@ data Unsaved { text: Text, reason: Text, outcome: Text }
 
 type Kept = saved | unsaved(Unsaved)
 
-fn save_or_rescue(edit state: State) -> Kept {
+fn save_or_rescue(edit workspace: Workspace) -> Kept {
   claim before Document.save(_, score, overwrites) {
-    score == old state.app.score and not overwrites
+    score == old workspace.app.score and not overwrites
   }
 
   claim match result {
-    :saved => state.document.status(state.app.score) == :saved and Document.check_file called
-    :unsaved(work) => notation.holds(work.text, old state.app.score)
+    :saved => workspace.status() == :saved and Document.check_file called
+    :unsaved(work) => notation.holds(work.text, old workspace.app.score)
   }
 
   // **Work that isn't in its file** goes to a rescue copy, and no other work does.
   claim (result is :saved) == rescue.save_copy never called
   claim before rescue.save_copy(text) {
-    notation.holds(text, old state.app.score) and notation.is_safe_to_cut(text, old state.app.score)
+    notation.holds(text, old workspace.app.score)
+      and notation.is_safe_to_cut(text, old workspace.app.score)
   }
 
-  score = state.app.score
-  state.document.check_file()
-  if state.document.status(score) is not :saved { state.document.save(score) }
-  reason = match state.document.status(score) {
+  workspace.document.check_file()
+  if workspace.status() is not :saved { workspace.save() }
+  reason = match workspace.status() {
     :saved | :waiting => return :saved
     :changed_elsewhere => "something else has changed the file"
     :failed(error) => error.unquoted()
   }
 
-  text = notation.write(score)
+  text = notation.write(workspace.app.score)
   outcome = "there's a rescue copy in {rescue.save_copy(text).display()}" catch error {
     "no rescue copy could be made: {error.unquoted()}"
   }
@@ -138,12 +122,15 @@ fn print_unsaved(work: Unsaved) {
 }
 
 // Neither a signal that has come nor another Ctrl-C may cut this off.
-fn keep_work(edit state: State) -> Kept {
-  tasks.uncanceled(forever, () => sockets.ignore_signals([:int], () => save_or_rescue(edit state)))
+fn keep_work(edit workspace: Workspace) -> Kept {
+  tasks.uncanceled(
+    forever,
+    () => sockets.ignore_signals([:int], () => save_or_rescue(edit workspace)),
+  )
 }
 
 // Takes over the terminal, runs the view until it ends, and then puts the terminal back.
-fn run_on_screen(edit state: State) -> u8 {
+fn run_on_screen(edit workspace: Workspace) -> u8 {
   // Work that isn't in its file is printed.
   claim after save_or_rescue(_) returned :unsaved(work) { print_unsaved(work) called }
 
@@ -151,11 +138,11 @@ fn run_on_screen(edit state: State) -> u8 {
   exit_code: u8 = terminal.full_screen(time_to_stop, screen => {
     ending = with Keys = Keyboard.new(Clock.monotonic()),
         ScreenIo = EditorIo { inner: screen.io() } {
-      run_view(edit state)
+      run_view(edit workspace)
     }
 
     // This comes before anything that waits for the terminal, which may be stuck.
-    kept = keep_work(edit state)
+    kept = keep_work(edit workspace)
     _ = held_output.prepare_to_leave()
     match ending {
       :quit => u8(0)
@@ -165,7 +152,7 @@ fn run_on_screen(edit state: State) -> u8 {
     io.report(1, "kotekan: can't use the terminal: {e}")
   }
 
-  outcome = kept else keep_work(edit state)
+  outcome = kept else keep_work(edit workspace)
   :unsaved(work) = outcome else return exit_code
   sockets.ignore_signals([:int], () => print_unsaved(work))
   1
@@ -183,8 +170,8 @@ fn main() -> u8 {
     }
   }
 
-  var state = State { app: App.new(score), document }
+  var workspace = Workspace { app: App.new(score), document }
   with Held = Backlog.new(), Stdout = HeldOutput {} {
-    signals.cancel_at_any(time_to_stop, () => run_on_screen(edit state))
+    signals.cancel_at_any(time_to_stop, () => run_on_screen(edit workspace))
   }
 }
