@@ -22,7 +22,7 @@ const paste_end = "\x1b[201~"
 // This way of writing Esc can't be the start of anything else.
 const whole_escape = "\x1b[27u"
 
-// A terminal sends Alt and a key just as it sends Esc and then that key.
+// A key that came right behind Esc may have been Alt and that key.
 type Press = plain(List<u8>) | after_escape(List<u8>)
 
 pub type Keyboard {
@@ -36,7 +36,8 @@ pub type Keyboard {
 
 pub fn Keyboard.new(now: MonotonicTime) -> Keyboard { Keyboard { heard_at: now, looked_at: now } }
 
-// While Esc has a use, it and a key right behind it are two keys. Otherwise both are ignored.
+// Whether `next` returns Esc and a key right behind it, or drops both. src/keymap.stet has the
+// rule.
 pub fn Keyboard.set_uses_escape(edit self, uses_escape: Bool) { @uses_escape = uses_escape }
 
 // Returns the next key as the terminal sent it, or Esc and the next.

@@ -4,21 +4,18 @@
 // change, and if FILE is already there, the work carries on from it.
 import cli
 import io
-import screen_io { ScreenIo }
 import sockets
 import tasks
 import terminal
-import extra/term_ui as ui
 import ./app { App }
 import ./document { Document }
-import ./editor_io { EditorIo, Keys }
+import ./editor
 import ./held_output { Backlog, Held, HeldOutput }
-import ./keyboard { Keyboard }
+import ./keymap
 import ./notation
 import ./practice_sheet
 import ./rescue
 import ./signals
-import ./view
 import ./workspace { Workspace }
 
 // Divides a melody between two players, and keeps their parts in FILE.
@@ -29,50 +26,14 @@ Options is cli.Cli { file as "FILE" }
 // Nothing writes a file but a save, a rescue or the sheet, and only these functions do those.
 claim never uses files except [files.read, Document.save, rescue.save_copy, practice_sheet.write]
 claim never uses Document.save except [Workspace.save, Workspace.overwrite_file]
-claim never uses Workspace.save except [autosave, save_or_rescue]
-claim never uses Workspace.overwrite_file except [autosave]
+claim never uses Workspace.save except [editor.autosave, keymap.handle, save_or_rescue]
+claim never uses Workspace.overwrite_file except [keymap.handle]
 claim never uses rescue.save_copy except [save_or_rescue]
 claim never uses practice_sheet.write except [Workspace.write_sheet]
 
 // How long the program has to finish after a signal such as SIGTERM. That includes the rest of the
 // command that it's in, and on a very long cycle a command and a save each take many seconds.
 const time_to_stop = 1m
-const save_interval = 500ms
-
-// A save that fails is tried again, so the composer can free some room and carry on.
-fn autosave(edit workspace: Workspace) {
-  // It saves the score on the screen, and over someone else's work only if O was pressed.
-  claim before Document.save(_, score, overwrites) {
-    score == old workspace.app.score
-      and (not overwrites or ui.is_pressed(key: :char('O')) returned true)
-  }
-
-  status = workspace.status()
-  if workspace.needs_save() {
-    if ui.every("save", save_interval) { workspace.save() }
-
-    // No timer runs while the program is suspended, so save first, and then pass the key on.
-    ui.intercept_keys(event => {
-      if event is :key(:char('z'), :ctrl) { workspace.save() }
-      false
-    })
-  } else if ui.every("check", save_interval) {
-    workspace.document.check_file()
-  }
-
-  if status is :changed_elsewhere and ui.is_pressed(:char('O')) { workspace.overwrite_file() }
-}
-
-fn run_view(edit workspace: Workspace) -> ui.Ending {
-  // The mouse is ignored. But unless it's asked for, a terminal sends the wheel as ↑ and ↓.
-  options = ui.Options { uses_mouse: true }
-  ui.run(edit workspace, options, (edit draft, edit provider) => with ui.View = edit provider {
-    wants_sheet = view.show(edit draft.app, draft.status(), draft.has_comments_to_lose())
-    if wants_sheet { draft.write_sheet() }
-    autosave(edit draft)
-    Keys.set_uses_escape(draft.app.passage() is not none)
-  })
-}
 
 // Work that couldn't be saved: its text, why not, and what became of its rescue copy.
 data Unsaved { text: Text, reason: Text, outcome: Text }
@@ -136,10 +97,7 @@ fn run_on_screen(edit workspace: Workspace) -> u8 {
 
   var kept: Kept? = none
   exit_code: u8 = terminal.full_screen(time_to_stop, screen => {
-    ending = with Keys = Keyboard.new(Clock.monotonic()),
-        ScreenIo = EditorIo { inner: screen.io() } {
-      run_view(edit workspace)
-    }
+    ending = editor.run(edit workspace, screen)
 
     // This comes before anything that waits for the terminal, which may be stuck.
     kept = keep_work(edit workspace)

@@ -1,10 +1,9 @@
 import file_details
 import system { FakeDisk }
-import extra/term_ui as ui
 import ./notation
 import ./samples { pulses_of }
 import ./score { Limits, Pulse }
-import ./view
+import ./sessions { screen_of }
 
 with Fs, Disk, FileInfo, FileControl = FakeDisk.new()
 
@@ -67,11 +66,9 @@ test "after any commands, the rows are the screen's, whatever the cursor and the
   pulses: List<Pulse>,
   commands: List<app.Command>,
 ) {
-  var editor = App.new(Score { pulses }), session = ui.Session.new((80, 200))
+  var editor = App.new(Score { pulses })
   for command in commands.first_items(12) { editor.apply(command) }
-  screen = session
-    .render((edit provider) => with ui.View = edit provider { _ = view.show(edit editor, :saved) })
-    .text()
+  screen = screen_of(editor, rows: 200)
   text = text_of(editor)
   expect text == text_of(App.new(editor.score))
 

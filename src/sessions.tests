@@ -1,15 +1,38 @@
 // Types keys into a new editor, and reads what it then shows or holds. A Session needs no terminal.
+import system { FakeDisk }
 import extra/term_ui as ui
 import extra/tui
 import ./app { App }
+import ./document { Document }
+import ./editor
+import ./editor_io { Keys }
+import ./keyboard { Keyboard }
 import ./samples { text_of }
 import ./score { Player, Pulse, Score }
 import ./view
+import ./workspace { Workspace }
 
+// Carries out the keys that the session has been sent, as if on a new file.
 pub fn render(edit session: ui.Session, edit app: App) -> tui.Frame {
-  session.render((edit provider) => with ui.View = edit provider {
-    _ = view.show(edit app, :saved)
+  with Fs, Disk, FileInfo, FileControl = FakeDisk.new(), Keys = Keyboard.new(Clock.monotonic()) {
+    var workspace = Workspace { app, document: Document.open("piece.txt").0 }
+    frame = session.render((edit provider) => with ui.View = edit provider {
+      editor.show_and_respond(edit workspace)
+    })
+
+    app = workspace.app
+    frame
+  }
+}
+
+// Only draws the app.
+pub fn screen_of(app: App, rows: Size = 24, has_comments_to_lose: Bool = false) -> Text {
+  var session = ui.Session.new((80, rows))
+  frame = session.render((edit provider) => with ui.View = edit provider {
+    view.show(app, 80, :saved, has_comments_to_lose)
   })
+
+  frame.text()
 }
 
 pub fn frame_after(keys: Str, size: (Int, Int) = (80, 24)) -> tui.Frame {

@@ -1,7 +1,7 @@
-// What the screen shows, and what each key does.
+// What the screen shows.
 import extra/term_ui as ui
 import extra/tui { Style }
-import ./app { App, Command, max_pasted_cycle }
+import ./app { App, max_pasted_cycle }
 import ./document { SaveStatus }
 import ./instruments
 import ./limits
@@ -14,9 +14,6 @@ import ./sheet
 const muted = Style { dim: true }
 const success = Style { color: :green }
 const warning = Style { color: :red, bold: true }
-
-// Slow enough to follow both players' hands.
-const rehearsal_pulse = 400ms
 
 const writing_keys = [
   ("1-9 0", "key"),
@@ -64,73 +61,37 @@ const passage_keys = [
   ("Esc", "unmark"),
 ]
 
-// This runs again after every key or timer, so the state changes only inside a handler. It returns
-// true once for each press of w, and leaves writing the sheet to its caller.
-pub fn show(edit app: App, saving: SaveStatus, has_comments_to_lose: Bool = false) -> Bool {
-  var wants_sheet = false
-  ui.with_size((columns, _) => {
-    title_line(app, saving)
-    limits_line(app.score)
-    ui.canvas((edit frame) => sheet.draw(edit frame, app))
+pub fn show(app: App, columns: Size, saving: SaveStatus, has_comments_to_lose: Bool = false) {
+  title_line(app, saving)
+  limits_line(app.score)
+  ui.canvas((edit frame) => sheet.draw(edit frame, app))
 
-    // A row of its own would leave no room for a second system at 80 by 24.
-    if has_comments_to_lose {
-      ui.label(
-        " The next change will drop the comments that you added to this file.",
-        style: warning,
-      )
-    } else {
-      ui.separator()
-    }
-
-    ui.canvas(height: :fixed(2), (edit frame) => instruments.draw(edit frame, app))
-
-    // If both players break a limit, the second needs a line too, and takes one from the help.
-    faults = faults_at_cursor(app)
-    passage = app.passage()
-    status_line(app, faults.first())
-    if app.notice is none and faults is [_, second] {
-      ui.label(" {second}", style: warning)
-    } else if passage is none {
-      help_line(writing_keys, columns)
-    } else {
-      help_line(stretching_keys, columns)
-    }
-
-    if passage is some(marked) {
-      passage_line(marked, columns)
-    } else {
-      help_line(dividing_keys, columns)
-    }
-
-    ui.on_event(
-      event => handle(edit app, edit wants_sheet, event, sheet.pulses_per_system(columns))
-    )
-  })
-
-  if app.is_rehearsing and ui.every("rehearsal", rehearsal_pulse) { app.rehearse_next_pulse() }
-  wants_sheet
-}
-
-// Returns false if the event means nothing here.
-fn handle(edit app: App, edit wants_sheet: Bool, event: tui.Event, system_width: Size) -> Bool {
-  is_marked = app.passage() is not none
-  :key(key, mods) = event else return false
-  match mods {
-    :plain => {}
-    // Alt and a key count as Esc and that key, even where a terminal sends them another way.
-    :alt if is_marked => app.return_to_editing()
-    else => return false
+  // A row of its own would leave no room for a second system at 80 by 24.
+  if has_comments_to_lose {
+    ui.label(" The next change will drop the comments that you added to this file.", style: warning)
+  } else {
+    ui.separator()
   }
 
-  match key {
-    :char('q') => ui.quit()
-    :char('w') => wants_sheet = true
-    :escape if is_marked => app.return_to_editing()
-    else => app.apply(command_for(key, system_width) else return false)
+  ui.canvas(height: :fixed(2), (edit frame) => instruments.draw(edit frame, app))
+
+  // If both players break a limit, the second needs a line too, and takes one from the help.
+  faults = faults_at_cursor(app)
+  passage = app.passage()
+  status_line(app, faults.first())
+  if app.notice is none and faults is [_, second] {
+    ui.label(" {second}", style: warning)
+  } else if passage is none {
+    help_line(writing_keys, columns)
+  } else {
+    help_line(stretching_keys, columns)
   }
 
-  true
+  if passage is some(marked) {
+    passage_line(marked, columns)
+  } else {
+    help_line(dividing_keys, columns)
+  }
 }
 
 fn title_line(app: App, saving: SaveStatus) {
@@ -249,42 +210,4 @@ fn help_line(keys: [(Str, Str)], columns: Size) {
     tui.Run { text: "{meaning}{gap}", style: muted },
   ])
   ui.styled_text(runs)
-}
-
-fn command_for(key: tui.Key, system_width: Size) -> Command? {
-  match key {
-    :left => :step(-1)
-    :right => :step(1)
-    :page_up => :step(-system_width)
-    :page_down => :step(system_width)
-    :home => :go_to_start
-    :end => :go_to_end
-    :char('0') => :enter(:stroke(10))
-    :char('-') => :enter(:hold)
-    :char('.') => :enter(:rest)
-    :char('i') | :insert => :insert_rest
-    :char('x') | :delete => :delete
-    :up => :place(:polos)
-    :down => :place(:sangsih)
-    :char('b') => :place(:both)
-    :char('p') => :toggle_pin
-    :char('[') => :change_stroke_limit(-1)
-    :char(']') => :change_stroke_limit(1)
-    :char('<') => :change_leap_limit(-1)
-    :char('>') => :change_leap_limit(1)
-    :char('n') => :go_to_next_flag
-    :char('c') => :complete
-    :char('u') => :undo
-    :char('r') => :redo
-    :char(' ') => :toggle_rehearsal
-    :char('v') => :toggle_mark
-    :char('m') => :match_returns
-    :char('y') => :copy_passage
-    :char('P') => :paste
-    :char('h') => :transpose(:higher)
-    :char('l') => :transpose(:lower)
-    :backspace => :delete_previous
-    :char(other) => :enter(:stroke(try other.to_digit(10)))
-    else => none
-  }
 }

@@ -1,11 +1,12 @@
 import random
 import ./cells
+import ./editor
 import ./keystrokes { backspace, down, end, escape, home, insert, left, page_up, right, up }
 import ./samples { pulses_of }
 import ./score { Lane, Limits, Note, Pulse, Score }
 import ./sessions {
   app_after, frame_after, highlighted_after, marked_after, pulses_after, render, rows_after,
-  says_after, system_starts,
+  says_after, screen_of, system_starts,
 }
 
 test "digits enter keys, and 0 is the tenth" {
@@ -129,7 +130,7 @@ test "a rehearsal goes round the cycle until another key is pressed" {
   for beat in 0..7 {
     if beat == 4 { session.send_keys("p") }
     heard.add(ui.highlighted_text(render(edit session, edit app)).trim())
-    session.advance(rehearsal_pulse)
+    session.advance(editor.rehearsal_pulse)
   }
 
   expect heard == "1231222"
@@ -137,9 +138,9 @@ test "a rehearsal goes round the cycle until another key is pressed" {
 
 // Shows one pulse of a score on the smallest terminal that README.md asks for.
 fn screen_at(score: Score, at: Size) -> Text {
-  var app = App.new(score), session = ui.Session.new((80, 24))
+  var app = App.new(score)
   app.apply(:step(at))
-  render(edit session, edit app).text()
+  screen_of(app)
 }
 
 test "both players' faults are shown in full" {
@@ -254,13 +255,9 @@ test "the help shows w at 80 by 24, and all its other keys too" {
 }
 
 test "at 80 by 24, the warning about comments is whole, and hides only the separator" {
-  var app = app_after("{"12".repeat(16)}{each("", "v", "c")}"), session = ui.Session.new((80, 24))
-  usual = render(edit session, edit app).text()
-  warned = session.render((edit provider) => with ui.View = edit provider {
-    _ = show(edit app, :saved, has_comments_to_lose: true)
-  })
-
+  app = app_after("{"12".repeat(16)}{each("", "v", "c")}")
+  (usual, warned) = (screen_of(app), screen_of(app, has_comments_to_lose: true))
   message = " The next change will drop the comments that you added to this file."
-  expect warned.text() == usual.replace("\n{"─".repeat(80)}\n", "\n{message}\n")
-  expect warned.text().contains(message)
+  expect warned == usual.replace("\n{"─".repeat(80)}\n", "\n{message}\n")
+  expect warned.contains(message)
 }
