@@ -7,15 +7,20 @@ import tasks
 // How long the terminal has to take what's held, once a signal has come.
 const time_to_catch_up = 2s
 
-pub type Backlog { bytes: List<u8> = [], may_flush: Bool = false }
+pub type Backlog {
+  bytes: List<u8> = [],
+  // Whether the next flush really goes to the terminal. See `prepare_to_leave`.
+  is_flush_allowed: Bool = false,
+}
 
 pub fn Backlog.new() -> Backlog { Backlog {} }
 fn Backlog.add(edit self, bytes: [u8]) { @bytes.extend(bytes) }
 fn Backlog.put_back(edit self, bytes: [u8]) { @bytes = concat([bytes, @bytes]) }
 fn Backlog.take_all(edit self) -> List<u8> { replace(edit @bytes, []) }
-fn Backlog.set_may_flush(edit self, may_flush: Bool) -> Bool { replace(edit @may_flush, may_flush) }
+fn Backlog.may_flush(self) -> Bool { @is_flush_allowed }
+fn Backlog.set_may_flush(edit self, may_flush: Bool) { @is_flush_allowed = may_flush }
 
-pub shared port Held = Backlog { add, put_back, take_all, set_may_flush }
+pub shared port Held = Backlog { add, put_back, take_all, may_flush, set_may_flush }
 
 pub data HeldOutput {}
 
@@ -23,7 +28,8 @@ pub HeldOutput is Stdout {
   fn write(self, data: [u8]) { Held.add(data) }
 
   fn flush(self) -> Stdout.flush {
-    if not Held.set_may_flush(false) { return :done }
+    if not Held.may_flush() { return :done }
+    Held.set_may_flush(false)
     Stdout.write(Held.take_all())
     Stdout.flush()
   }
@@ -57,6 +63,6 @@ fn is_sent() -> Bool { Stdout.write_unbuffered([], 0) is :done | :failed(_) }
 // one flush through, provided that the terminal is taking output. Returns whether it is.
 pub fn prepare_to_leave() -> Bool {
   is_flowing = send("")
-  _ = Held.set_may_flush(is_flowing)
+  Held.set_may_flush(is_flowing)
   is_flowing
 }
