@@ -1,12 +1,12 @@
 // The state of the editor, and what the composer can do to it. This module knows nothing about the
 // screen or the keyboard.
+import system { FsError }
 import ./completion
 import ./division { is_fitting_division, rank }
 import ./limits
 import ./matching { Outcome }
 import ./parts { Part }
 import ./passage { Direction, NoKey, Passage }
-import ./practice_sheet
 import ./returns
 import ./score { Lane, LeapLimit, Note, Player, Pulse, Score, Sign, StrokeLimit, differs_only_at }
 import ./search { NoFit }
@@ -47,7 +47,10 @@ pub type Notice =
   | nothing_copied
   | too_long_to_paste
   | matched(Outcome)
-  | sheet(practice_sheet.Outcome)
+  | sheet(SheetOutcome)
+
+// What came of asking for a practice sheet.
+pub type SheetOutcome = written | no_melody | is_score_file | not_a_sheet | failed(FsError)
 
 // The score is shared, since the whole App is copied for every key.
 type Version { score: Frozen<Score>, cursor: Size }
@@ -283,7 +286,7 @@ pub fn App.return_to_editing(edit self) {
   @notice = none
 }
 
-pub fn App.report_sheet(edit self, outcome: practice_sheet.Outcome) {
+pub fn App.report_sheet(edit self, outcome: SheetOutcome) {
   claim identical(self, App {
     ..old self,
     mark: none,

@@ -1,5 +1,5 @@
-// Completes a partly divided passage. The search chooses the lanes, and this module gives them to
-// the notes that aren't pinned.
+// Completes the division of the whole cycle. The search chooses the lanes, and this module gives
+// them to the notes that aren't pinned.
 import ./division { fits, in_lane, is_fitting_division, is_respected, rank, with_lanes }
 import ./limits
 import ./score { Lane, Note, Pulse, Score }

@@ -4,7 +4,7 @@ import ./app { App }
 import ./cells
 import ./parts { Part }
 import ./score { Key }
-import ./sheet
+import ./systems
 
 const keys_column = 10
 const key_width = 3
@@ -39,7 +39,7 @@ fn Action.describe(self) -> Text {
 }
 
 fn draw_player(edit frame: Frame, row: Int, part: Part, at: Size) {
-  color = sheet.color_of(part.player)
+  color = systems.color_of(part.player)
   action = Action.at(part, at)
   frame.put(1, row, part.player.title, Style { color, bold: true })
 

@@ -6,7 +6,7 @@ import extra/term_ui as ui
 import extra/tui
 import ./app { App, Command }
 import ./editor_io { Keys }
-import ./sheet
+import ./systems
 import ./workspace { Workspace }
 
 // **The rule for Esc and Alt.** A terminal sends Alt and a key just as it sends Esc and then that
@@ -56,7 +56,7 @@ fn press(edit workspace: Workspace, key: tui.Key, columns: Size) -> Bool {
     :char('w') => workspace.write_sheet()
     :escape if uses_escape(workspace.app) => workspace.app.return_to_editing()
     else => {
-      command = command_for(key, sheet.pulses_per_system(columns)) else return false
+      command = command_for(key, systems.pulses_per_system(columns)) else return false
       workspace.app.apply(command)
     }
   }

@@ -34,7 +34,7 @@ test "each part is written with its repeated cells bracketed" {
   expect write(sample_score()) == "{sample_legend}\n\n{warned}"
 }
 
-test "a long passage is written sixteen signs to a line" {
+test "a long part is written sixteen signs to a line" {
   text = write(Score { pulses: pulses_of("1 2 3 4 5 6 7 8 9 10 9 8 7 6 5 4 3 2") })
   expect text.contains("polos:\n  1 2 3 4 5 6 7 8 9 10 9 8 7 6 5 4\n  3 2\n\n")
 }

@@ -2,12 +2,11 @@
 import file_changes
 import file_details
 import io
-import system { FsError }
-import ./app { App }
+import ./app { App, SheetOutcome }
 import ./limits
 import ./page
 import ./score { Score }
-import ./sheet
+import ./systems
 
 pub const path: Path = "kotekan-sheet.txt"
 const title = "Two Players, One Melody: practice sheet"
@@ -15,9 +14,7 @@ const title = "Two Players, One Melody: practice sheet"
 // The rows are those of a screen this wide, whatever the terminal's size.
 const columns = 80
 
-pub type Outcome = written | no_melody | is_score_file | not_a_sheet | failed(FsError)
-
-pub fn write(app: App, score_path: Path) -> Outcome {
+pub fn write(app: App, score_path: Path) -> SheetOutcome {
   claim (result == :no_melody) == app.score.pulses.is_empty()
   claim (result == :written) == (file_changes.Snapshot.replace_if_unchanged returned _)
 
@@ -42,7 +39,7 @@ pub fn write(app: App, score_path: Path) -> Outcome {
   replace_file(text_of(app), score_path) catch e { :failed(e.reason) }
 }
 
-fn replace_file(text: Str, score_path: Path) -> Outcome {
+fn replace_file(text: Str, score_path: Path) -> SheetOutcome {
   if is_at_sheet(score_path) { return :is_score_file }
 
   // Reading a pipe would freeze the screen, and a broken link could lead anywhere.
@@ -77,7 +74,7 @@ fn is_replaceable(contents: [u8]) -> Bool {
 
 fn text_of(app: App) -> Text {
   var text = "{title}\n{limits_line(app.score)}\n"
-  for rows in sheet.systems_as_text(app, columns) {
+  for rows in systems.as_text(app, columns) {
     text.add("\n")
 
     // The cursor and the mark are only styles, but a pin is a sign, and the players don't need it.

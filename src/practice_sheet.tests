@@ -79,7 +79,7 @@ test "after any commands, the rows are the screen's, whatever the cursor and the
   }
 }
 
-fn write_melody(pulses: Str, score_path: Path = "s.txt") -> Outcome {
+fn write_melody(pulses: Str, score_path: Path = "s.txt") -> SheetOutcome {
   write(App.new(Score { pulses: pulses_of(pulses) }), score_path)
 }
 

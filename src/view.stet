@@ -1,7 +1,7 @@
 // What the screen shows.
 import extra/term_ui as ui
 import extra/tui { Style }
-import ./app { App, max_pasted_cycle }
+import ./app { App, SheetOutcome, max_pasted_cycle }
 import ./document { SaveStatus }
 import ./instruments
 import ./limits
@@ -9,7 +9,7 @@ import ./matching { Outcome }
 import ./passage { Passage }
 import ./practice_sheet
 import ./score { Score }
-import ./sheet
+import ./systems
 
 const muted = Style { dim: true }
 const success = Style { color: :green }
@@ -64,7 +64,7 @@ const passage_keys = [
 pub fn show(app: App, columns: Size, saving: SaveStatus, has_comments_to_lose: Bool = false) {
   title_line(app, saving)
   limits_line(app.score)
-  ui.canvas((edit frame) => sheet.draw(edit frame, app))
+  ui.canvas((edit frame) => systems.draw(edit frame, app))
 
   // A row of its own would leave no room for a second system at 80 by 24.
   if has_comments_to_lose {
@@ -160,7 +160,7 @@ fn describe_matching(outcome: Outcome) -> (Text, Style) {
   ("{counts} The pin on pulse {pin + 1} is in the way.", warning)
 }
 
-fn describe_sheet(outcome: practice_sheet.Outcome) -> (Text, Style) {
+fn describe_sheet(outcome: SheetOutcome) -> (Text, Style) {
   name = practice_sheet.path.display()
   match outcome {
     :written => ("The practice sheet was written to {name}.", success)
@@ -196,7 +196,7 @@ fn faults_at_cursor(app: App) -> List<Text> {
 
 fn passage_line(passage: Passage, columns: Size) {
   ui.row(() => {
-    ui.label(" Marked {passage.first + 1} to {passage.end} ", style: sheet.marked)
+    ui.label(" Marked {passage.first + 1} to {passage.end} ", style: systems.marked)
     help_line(passage_keys, columns)
   })
 }

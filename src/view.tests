@@ -29,7 +29,7 @@ test "a long melody is wrapped, and Page Up goes to the system above" {
   expect rows_after(keys, "Melody") == ["1 9 3 4 1 2 3 4 1 2 3 4 1 2 3 4", "5 6 ↺"]
 }
 
-test "the page follows the cursor" {
+test "the screen follows the cursor" {
   expect ui.highlighted_text(frame_after("{"1".repeat(400)}7{left}")).trim() == "7"
   expect frame_after("{"1".repeat(400)}{home}{right}").text().contains("Pulse 2 of 400")
 }
@@ -238,7 +238,7 @@ test "at 80 by 24, nothing about a passage is cut off, however large its numbers
     .contains("Returns: 6799 matched, 3400 skipped. The pin on pulse 1 is in the way.")
 }
 
-test "at 80 by 24, no answer about the sheet is cut off" (outcome: practice_sheet.Outcome) {
+test "at 80 by 24, no answer about the sheet is cut off" (outcome: SheetOutcome) {
   var app = App.new(Score {}), session = ui.Session.new((80, 24))
   app.report_sheet(outcome)
   expect render(edit session, edit app).text().contains(describe_sheet(outcome).0)

@@ -1,5 +1,5 @@
-// Draws the cycle like a page of music. Each system holds a whole number of beats, and the page
-// scrolls by systems to keep the cursor in view.
+// Draws the cycle in systems, as music is printed. A system is a line of the melody with both parts
+// beside it, and holds a whole number of beats.
 import extra/tui { Color, Frame, Style }
 import ./app { App }
 import ./limits
@@ -33,24 +33,25 @@ data System { first: Size, end: Size, top: Int }
 
 fn System.column(self, at: Size) -> Int { label_width + (at - @first) * pulse_width }
 
+// Draws the screenful of systems that has the cursor in it.
 pub fn draw(edit frame: Frame, app: App) {
   size = app.score.pulses.size
   width = pulses_per_system(frame.columns)
   count = max(size.ceil_div(width), 1)
-  per_page = max(frame.rows / system_height, 1)
+  per_screen = max(frame.rows / system_height, 1)
 
   // The place after the last pulse is on the last system, even if that's full.
   current = min(app.cursor / width, count - 1)
-  page_start = current - current % per_page
-  for index in page_start..min(page_start + per_page, count) {
+  first_shown = current - current % per_screen
+  for index in first_shown..min(first_shown + per_screen, count) {
     first = index * width
-    top = (index - page_start) * system_height
+    top = (index - first_shown) * system_height
     draw_system(edit frame, app, System { first, end: min(first + width, size), top })
   }
 }
 
 // The rows of each system of the whole cycle, as a screen of this width shows them.
-pub fn systems_as_text(app: App, columns: Size) -> List<Text> {
+pub fn as_text(app: App, columns: Size) -> List<Text> {
   systems_of(app.score.pulses.size, pulses_per_system(columns)).map(system => {
     var frame = Frame.new((columns, system_height))
     draw_system(edit frame, app, system)
