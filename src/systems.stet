@@ -29,24 +29,23 @@ pub fn pulses_per_system(columns: Size) -> Size {
 }
 
 // The pulses from `first` up to `end`, drawn from the row `top`.
-data System { first: Size, end: Size, top: Int }
+data System { first: Size, end: Size, top: Int = 0 }
 
 fn System.column(self, at: Size) -> Int { label_width + (at - @first) * pulse_width }
 
 // Draws the screenful of systems that has the cursor in it.
 pub fn draw(edit frame: Frame, app: App) {
-  size = app.score.pulses.size
   width = pulses_per_system(frame.columns)
-  count = max(size.ceil_div(width), 1)
-  per_screen = max(frame.rows / system_height, 1)
+  var systems = systems_of(app.score.pulses.size, width)
+
+  // An empty cycle still needs a system, in which to begin the melody.
+  if systems.is_empty() { systems.push(System { first: 0, end: 0 }) }
 
   // The place after the last pulse is on the last system, even if that's full.
-  current = min(app.cursor / width, count - 1)
-  first_shown = current - current % per_screen
-  for index in first_shown..min(first_shown + per_screen, count) {
-    first = index * width
-    top = (index - first_shown) * system_height
-    draw_system(edit frame, app, System { first, end: min(first + width, size), top })
+  current = min(app.cursor / width, systems.size - 1)
+  per_screen = max(frame.rows / system_height, 1)
+  for index, system in systems[current - current % per_screen..].first_items(per_screen) {
+    draw_system(edit frame, app, System { ..system, top: index * system_height })
   }
 }
 
@@ -71,7 +70,7 @@ fn systems_of(size: Size, width: Size) -> List<System> {
   }
 
   List.filled_by(size.ceil_div(width), index => {
-    System { first: index * width, end: min((index + 1) * width, size), top: 0 }
+    System { first: index * width, end: min((index + 1) * width, size) }
   })
 }
 
