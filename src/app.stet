@@ -1,5 +1,7 @@
 // The state of the editor, and what the composer can do to it. This module knows nothing about the
 // screen or the keyboard.
+part command_rules
+
 import system { FsError }
 import ./completion
 import ./division { is_fitting_division, rank }
@@ -105,154 +107,15 @@ pub fn App.passage(self) -> Passage? {
   Passage.between(try @mark, min(@cursor, @score.pulses.size - 1))
 }
 
-// What a command may do to the score. The claims on `apply` hold each command to its kind.
-type Kind = looks | divides | writes | recalls
-
-spec fn kind_of(command: Command) -> Kind {
-  match command {
-    :step(_) | :go_to_start | :go_to_end | :go_to_next_flag | :toggle_rehearsal => :looks
-    :toggle_mark | :copy_passage => :looks
-    :place(_) | :toggle_pin | :complete | :match_returns => :divides
-    :change_stroke_limit(_) | :change_leap_limit(_) => :divides
-    :enter(_) | :insert_rest | :delete | :delete_previous | :transpose(_) | :paste => :writes
-    :undo | :redo => :recalls
-  }
-}
-
-spec fn has_same_melody(before: Score, after: Score) -> Bool {
-  after.pulses.size == before.pulses.size
-    and every at in 0..before.pulses.size { after.pulses[at].sign() == before.pulses[at].sign() }
-}
-
 pub fn App.apply(edit self, command: Command) {
-  spec was = old @score
-  spec cursor = old @cursor
-  spec marked = (old self).passage()
-  spec is_by_hand = command is :place(_) | :toggle_pin
-  spec is_at_cursor = is_by_hand and marked is none
-  claim if kind_of(command) is :looks { @score == was }
-  claim if kind_of(command) is :writes { @score.limits == was.limits }
-  claim if command is :change_stroke_limit(_) | :change_leap_limit(_) {
-    @score.pulses == was.pulses
-  }
+  // src/command_rules.stet defines these three.
+  claim is_carried_out(command, old self, self)
+  claim keeps_to_its_kind(command, old self, self)
+  claim is_kept_for_undo(command, old self, self)
 
-  claim if is_at_cursor or command is :enter(_) { differs_only_at(was, @score, cursor) }
-  claim if is_at_cursor
-      and command is :place(lane)
-      and was.pulses.get(cursor) is some(:note(note)) {
-    @score.pulses[cursor] == :note(Note { key: note.key, lane, is_pinned: true })
-  }
-
-  // Inserting or deleting a pulse keeps all the others, with their lanes and pins.
-  claim if command is :insert_rest {
-    @score.pulses == was.pulses[..cursor] + [Pulse.rest] + was.pulses[cursor..]
-  }
-
-  claim if command is :delete and marked is none {
-    @score.pulses == was.pulses[..cursor] + was.pulses[min(cursor + 1, was.pulses.size)..]
-  }
-
-  claim if command is :delete_previous and marked is none {
-    @score.pulses == was.pulses[..max(cursor - 1, 0)] + was.pulses[cursor..]
-  }
-
-  // **Working on a passage** changes its notes as asked, and no others, or else matches its
-  // returns.
-  claim if marked is some(passage) {
-    match command {
-      :place(lane) => passage.is_placed(was, @score, lane)
-      :toggle_pin => passage.has_toggled_pins(was, @score)
-      :transpose(direction) => if @notice is some(:no_key(reason)) {
-        @score == was and reason.direction == direction and passage.is_stopped_by(was, reason)
-      } else {
-        passage.is_transposed(was, @score, direction)
-      }
-      :delete | :delete_previous =>
-        @score.pulses == was.pulses[..passage.first] + was.pulses[passage.end..]
-      :match_returns => @notice is some(:matched(outcome))
-        and returns.is_matched(passage, was.pulses, @score.pulses, outcome)
-        and @score.limits == was.limits
-        and @cursor == (outcome.first_pin else cursor)
-      else => true
-    }
-  }
-
-  claim if marked is none and command is :transpose(_) | :copy_passage | :match_returns {
-    @score == was and @cursor == cursor and @notice == :needs_passage
-  }
-
-  // Only copying changes the copy, and pasting inserts just that.
-  claim @clipboard
-    == if command is :copy_passage and marked is some(passage) {
-      was.pulses[passage.first..passage.end]
-    } else {
-      old @clipboard
-    }
-
-  claim if command is :paste {
-    at = marked?.end else cursor
-    if @clipboard.is_empty() or was.pulses.size + @clipboard.size > 4096 {
-      @score == was and @cursor == cursor and @passage() == marked and @notice is not none
-    } else {
-      @score.pulses == was.pulses[..at] + @clipboard + was.pulses[at..]
-        and @passage() is some(pasted)
-        and pasted.first == at
-        and pasted.end == at + @clipboard.size
-    }
-  }
-
-  // Going to the next flag skips none, even where the cycle starts again.
-  claim if command is :go_to_next_flag {
-    every at in limits.flagged_pulses(was) {
-      limits.flagged_pulses(was).has(@cursor)
-        and if at > cursor { cursor < @cursor <= at } else { @cursor > cursor or @cursor <= at }
-    }
-  }
-
-  // **Dividing** never changes the melody. Nor does it move, free or add a pin, unless the composer
-  // placed or pinned that note, at the cursor or in the passage. Matching may only add pins.
-  claim if kind_of(command) is :divides {
-    has_same_melody(was, @score) and every at in 0..was.pulses.size {
-      (is_at_cursor and at == cursor)
-        or (is_by_hand and marked is some(passage) and passage.has(at))
-        or (command is :match_returns and not was.pulses[at].is_pinned())
-        or @score.pulses[at] == was.pulses[at]
-        or not (was.pulses[at].is_pinned() or @score.pulses[at].is_pinned())
-    }
-  }
-
-  // **Completion** always answers. It keeps the limits, or else says so and changes nothing.
-  claim if command is :complete {
-    @score.limits == was.limits and match @notice {
-      some(:completed(_)) => limits.flagged_pulses(@score).is_empty()
-      some(:no_fit(_)) => @score == was and @past == old @past and @future == old @future
-      else => false
-    }
-  }
-
-  claim every other: Score {
-    if @notice is some(:completed(_)) and is_fitting_division(other, was) {
-      rank(@score.pulses) <= rank(other.pulses)
-    }
-  }
-
-  // It says that no division fits only if that's so.
-  claim if @notice is some(:no_fit(reason)) {
-    search.is_why_nothing_fits(reason, was)
-      and every other: Score { not is_fitting_division(other, was) }
-  }
-
-  // **Undo** brings back the score from before the last change, and redo takes that back.
-  claim if @score != was and command is not :undo {
-    @past.size == old @past.size + 1
-      and (old @past).is_prefix_of(@past)
-      and @past[old @past.size].score.value == was
-  }
-
-  claim if @score == was and kind_of(command) is not :recalls { @past == old @past }
-  claim if command is :undo { @score == ((old @past).last()?.score.value else was) }
-  claim if command is :undo and @score != was { @future.last()?.score.value == was }
-  claim if command is :redo { @score == ((old @future).last()?.score.value else was) }
+  // Only copying changes the copy, and only completion says whether a division fits.
+  claim @clipboard == old @clipboard or (command is :copy_passage and old @mark is not none)
+  claim if @notice is some(:completed(_) | :no_fit(_)) { command is :complete }
 
   before = @version()
   @notice = none
