@@ -86,8 +86,7 @@ These are the ones that neither SPEC.md nor README.md gives.
 - "Saved" means that the file holds the score on the screen, which is checked twice a second and at
   the end, even if nothing was typed. A file that has gone is written again at the next change, at
   `O` or at the end.
-- If something else changes the file, saving stops until `O` overwrites it. There are no backups, so
-  `O` is final.
+- Saving stops while something else has changed the file. There are no backups, so `O` is final.
 
 ### The end of a run
 - Work that's still unsaved gets a rescue copy and is printed, even if the score is empty or

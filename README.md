@@ -1,15 +1,23 @@
 # Two Players, One Melody
 
-In Balinese gamelan, two players, *polos* and *sangsih*, often share one rapid figure. This
-full-screen terminal program divides a melody between them, checks your limits on consecutive
-strokes and leaps, and shows what each player must strike, damp and remember.
+In Balinese gamelan, two players, *polos* and *sangsih*, often share one rapid figure. Each strikes
+some of its notes, so that their parts interlock. This full-screen terminal program helps a composer
+to divide a melody between them. It checks your limits on consecutive strokes and leaps, completes a
+division that you've begun, and shows what each player must strike, damp and remember.
+
+## Dividing a melody
+Build the program, and start it on a new file, in a terminal of 80 by 24 or more:
 
     stet build -o tmp/kotekan
     tmp/kotekan telu.txt
 
-It wants a terminal of 80 by 24 or more. To try it, type `3453453434534534`, then `<<` to allow
-leaps of only one key. Press Home, ↑ to pin the first note to polos, → and `b` to give the second to
-both, and `c` to complete the rest:
+1. Type the melody `3453453434534534`. Each digit is a key of the instrument, and takes one pulse.
+2. Type `<<`, to allow leaps of only one key.
+3. Press Home, and then ↑ to give the first note to polos. That also *pins* it, so that the program
+   won't move it.
+4. Press →, and then `b` to give the second note to both players.
+5. Press `c`, and the program divides the rest. Without its title, its help and its blank rows, the
+   screen then looks like this:
 
 ```text
  Strokes in a row: 2 [ ]  Widest leap: 1 < >                  Within the limits
@@ -27,6 +35,13 @@ both, and `c` to complete the rest:
  Complete. 7 notes moved.
 ```
 
+The melody runs along the middle, up to the `↺` where its cycle starts again, with a player's part
+on each side. `*` marks a pinned note, `x3` says to damp key 3, and a bracket marks a cell that's
+repeated. Below the line are the two instruments, with what each player does at the cursor.
+
+Press `q` to quit. The parts are in `telu.txt`, and the same command carries on from there.
+
+## The keys
 | Keys | What they do |
 |-|-|
 | `1` to `9`, `0` | Enter a key of the instrument at the cursor. `0` is the tenth |
@@ -41,28 +56,11 @@ both, and `c` to complete the rest:
 | `v`, `P` | Mark a passage, or paste the one that you copied, as below |
 | Space | Rehearse: go round the cycle slowly, and watch both players' keys |
 | `w` | Write a practice sheet for the players, as below |
-| `u`, `r`, `q` | Undo, redo, quit |
+| `u`, `r`, `q` | Undo, redo or quit |
 
 The mouse does nothing here. To select text, most terminals need you to hold Shift.
 
-### Fast typing and poor connections
-If you type faster than the program can work, your keys wait and are carried out in order, while
-the screen and the file keep up with them. Only a signal or closing the terminal drops those that
-are still waiting.
-
-A terminal sends an arrow or the wheel as Esc and some more characters. **A pause of under 0.3
-seconds anywhere among them makes no difference.** After a longer one they may be taken as typing,
-which `u` undoes. So Esc alone takes 0.3 seconds to show, and of keys that come within that time:
-
-- With a passage marked, Esc drops the mark, and the keys work as usual.
-- With nothing marked, Esc and the one key behind it are ignored, since that's how Alt is sent.
-- If they spell a whole sequence of some terminal's, they're taken as that. Among the editor's keys,
-  that's Esc `[` and then `b`, `c`, `O`, `P`, `0n` or `27u`, or Esc `O` and then `P`, a number and
-  `P`, or most small letters.
-
-Keys that you type during one slow `c` count as having come together.
-
-### Working on passages
+## Working on passages
 Divide a figure once, and then repeat it or match its returns. In a new file, type `34535435`, and
 divide it with Home, ↑ → `b` → ↓ → ↑ → ↓ → `b` → ↑ → ↓. Then:
 
@@ -97,10 +95,10 @@ round the cycle, so a return may cross the end, but never overlaps the passage o
 Each note takes its counterpart's lane, and is pinned if either was. If that would move a pinned
 note, the whole return is skipped, and the cursor goes to the first such pin. One `u` undoes it all.
 
-### The practice sheet
+## The practice sheet
 `w` writes the whole cycle as plain text to `kotekan-sheet.txt`, in the folder where you started the
 program. It has the rows of an 80-column screen for every 16 pulses, with the flags but not the
-pins. Print it in a fixed-width font. This is the sheet for the figure above:
+pins. Print it in a fixed-width font. This is the sheet for the figure `34535435`, divided as above:
 
 ```text
 Two Players, One Melody: practice sheet
@@ -123,7 +121,7 @@ name, such as a score, it's left alone. Whenever no sheet is written, the screen
 `w` drops a mark, leaves the cursor where it is, and isn't a step of undo. A sheet can't be opened
 as a score.
 
-### The file
+## The file
 Every change is saved in the file within a second, and the next run carries on from it. It's plain
 text, with the limits, the melody, the pins, and each part in number notation:
 
@@ -143,11 +141,14 @@ nothing starts a new score. **A file that was written by hand, or saved by an ea
 be checked in this way.** If it ends with its pins, a cut can lose or change them with no warning,
 as when 16 becomes 1. Make any change to the score, and it's saved in the safe order.
 
-### If your work can't be saved
-The title says "Not saved", and why. If the run ends like that, even because you closed the
-terminal, **look in the folder `kotekan-rescue`**, inside the folder where you started the program.
-Your work is there under the first of `1.txt`, `2.txt` and so on that was free. It's an ordinary
-score, so open it, or move it to where you want it:
+## If your work can't be saved
+The title says "Not saved", and why. If that's because something else has changed the file, `O`
+overwrites it with your work.
+
+If the run ends with your work unsaved, even because you closed the terminal, **look in the folder
+`kotekan-rescue`**, inside the folder where you started the program. Your work is there under the
+first of `1.txt`, `2.txt` and so on that was free. It's an ordinary score, so open it, or move it to
+where you want it:
 
     tmp/kotekan kotekan-rescue/1.txt
 
@@ -158,6 +159,26 @@ such a run, nothing may be printed, and the terminal may need `reset`.
 There's no copy after a crash, a power cut, `kill -9`, or a second `kill -INT` during one slow
 command. After any other signal the program has at least a minute to finish the key that it's on and
 to keep your work. That may be too little if the disk is stuck, or on some 100,000 pulses.
+
+A terminal that sticks just as Ctrl-Z gives it back may also cost the rescue copy.
+
+## Fast typing and poor connections
+If you type faster than the program can work, your keys wait and are carried out in order, while
+the screen and the file keep up with them. Only a signal or closing the terminal drops those that
+are still waiting.
+
+A terminal sends an arrow or the wheel as Esc and some more characters. **A pause of under 0.3
+seconds anywhere among them makes no difference.** After a longer one they may be taken as typing,
+which `u` undoes. So Esc alone takes 0.3 seconds to show, and this is what becomes of keys that come
+within that time:
+
+- With a passage marked, Esc drops the mark, and the keys work as usual.
+- With nothing marked, Esc and the one key behind it are ignored, since that's how Alt is sent.
+- If they spell a whole sequence of some terminal's, they're taken as that. Among the editor's keys,
+  that's Esc `[` and then `b`, `c`, `O`, `P`, `0n` or `27u`, or Esc `O` and then `P`, a number and
+  `P`, or most small letters.
+
+Keys that you type during one slow `c` count as having come together.
 
 ## What's proved
 These hold for cycles of any length, on any keys and limits.
@@ -237,27 +258,35 @@ These hold for cycles of any length, on any keys and limits.
 No rule rests on a check at run time.
 
 ## What's only tested
+**The score and the screen**
 - The brackets leave the fewest signs to remember. That's compared with a slow search, on all twelve
   signs and on parts of up to about 48 pulses.
 - The damping leaves only the melody sounding.
+- Each key gives its command, the screen shows the result, and a rehearsal goes round the cycle.
+- Long runs of undo and redo go back and forward through every change.
+- The commands start, keep or drop the mark, and leave the cursor, as this page and NOTES.md say.
+  That the pin which matching goes to is the first in the way is compared with a slow model.
+- The built program completes and saves cycles of 2,048 pulses. It also pastes, moves, matches and
+  saves cycles of 4,096, and writes a sheet of that length.
+
+**The file and the sheet**
 - Changes are saved within a second, on quitting and before Ctrl-Z, and a save that fails is tried
   again. A power cut, a full disk or a second copy of the program doesn't spoil the file.
 - If the file is replaced or removed, the screen stops saying "Saved" within a second.
-- After `q`, Ctrl-C, a signal or closing the terminal, the work is in its file, or else in a rescue
-  copy under the first free name. Runs that end together each get their own.
-- With keys waiting, the screen keeps moving, and what it has shown is saved or copied. That's tried
-  in the built program on 4,096 pulses, and with a signal during a `c` on 19,800.
-- The rescue copy is made on a terminal that has stopped taking output, or isn't being read.
-- Keys are carried out once each and in order, even with a pause inside one, or right after Esc.
-- The warning about comments.
-- A file that's refused is left alone, with exit code 1.
-- How the file is laid out in lines, its comments, and the reason that's given for refusing one.
-- The mouse changes nothing, and is given back to the terminal at the end and on Ctrl-Z.
-- Which commands start, keep or drop the mark, and where they leave the cursor. That the pin which
-  matching goes to is the first in the way is compared with a slow model.
+- The file is laid out in lines, with the program's own comments. If it has any of yours, the screen
+  warns you until the change that drops them.
+- A file that's refused is left alone, and the program gives the reason and exits with code 1.
 - A sheet's rows are the screen's, and read back as the melody and both parts. Only `w` writes one,
   and that isn't a step of undo. It never takes the place of the score's file, even a missing or
   blank one, and a power cut, a full disk or a second copy of the program doesn't spoil it.
-- The keys, the screen, the rehearsal, and long runs of undo and redo.
-- Cycles of 2,048 pulses are completed and saved by the built program, which also pastes, moves,
-  matches and saves cycles of 4,096, and writes a sheet of that length.
+
+**The terminal and the end of a run**
+- After `q`, Ctrl-C, a signal or closing the terminal, the work is in its file, or else in a rescue
+  copy under the first free name. Runs that end together each get their own.
+- The rescue copy is made on a terminal that has stopped taking output, or isn't being read.
+- With keys waiting, the screen keeps moving, and what it has shown is saved or copied. That's tried
+  in the built program on 4,096 pulses, and with a signal during a `c` on 19,800.
+- Keys are carried out once each and in order, even with a pause inside one, or right after Esc.
+- The mouse changes nothing, and is given back to the terminal at the end and on Ctrl-Z.
+
+To check all this yourself, run `stet prove --thorough`, and then `stet test --thorough --scripts`.
