@@ -36,8 +36,8 @@ pub type Keyboard {
 
 pub fn Keyboard.new(now: MonotonicTime) -> Keyboard { Keyboard { heard_at: now, looked_at: now } }
 
-// Whether `next` returns Esc and a key right behind it, or drops both. src/keymap.stet has the
-// rule.
+// Sets whether `next` returns Esc and a key right behind it, or drops both. The rule for that is in
+// src/keymap.stet.
 pub fn Keyboard.set_uses_escape(edit self, uses_escape: Bool) { @uses_escape = uses_escape }
 
 // Returns the next key as the terminal sent it, or Esc and the next.

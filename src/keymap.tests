@@ -1,5 +1,4 @@
-// src/passage.tests has the keys for passages, and src/scenes/ those that write a file or end a
-// run.
+// The keys for passages are in src/passage.tests, and those that save or quit in src/scenes/.
 import ./editor
 import ./keystrokes { backspace, down, escape, home, left, right, up }
 import ./score { Score }

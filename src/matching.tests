@@ -1,6 +1,6 @@
 import random
 import ./keystrokes { divide_figure, down, go_to, home, mark, up }
-import ./samples { pulses_of }
+import ./samples { figure, pulses_of }
 import ./score { Lane }
 import ./sessions {
   app_after, marked_after, part_after, pins_after, pulses_after, rows_after, says_after,
@@ -112,13 +112,12 @@ test "m divides a figure wherever it returns, in one step" {
     == "3 4 . 3 . 4 3 . 5 6 . 5 . 6 5 . 4 5 . 4 . 5 4 . 3 4 . 3 . 4 3 ."
   expect pins_after(keys).size == 32 and marked_after(keys) is none
   expect pulses_after("{keys}u")
-    == pulses_of("3p 4b 5s 3p 5s 4b 3p 5s 5 6 7 5 7 6 5 7 4 5 6 4 6 5 4 6 3 4 5 3 5 4 3 5")
+    == pulses_of("{figure} 5 6 7 5 7 6 5 7 4 5 6 4 6 5 4 6 3 4 5 3 5 4 3 5")
 }
 
 test "m skips a return in which a pinned note would move, and goes to that pin" {
   keys = "{four_returns}{go_to(11)}{up}{go_to(17)}{up}{divide_figure}v{home}m"
   expect says_after(keys, "2 matched, 1 skipped") and says_after(keys, "Pulse 11 of 32")
-  figure = "3p 4b 5s 3p 5s 4b 3p 5s"
   expect pulses_after(keys)
     == pulses_of("{figure} 5 6 7p 5 7 6 5 7 4p 5b 6s 4p 6s 5b 4p 6s {figure}")
 }

@@ -4,7 +4,7 @@ import ./app { App }
 import ./keystrokes {
   backspace, delete, down, end, escape, go_to, home, left, mark, page_up, repeats_keys, right, up,
 }
-import ./samples { pulses_of }
+import ./samples { figure, pulses_of }
 import ./sessions {
   app_after, frame_after, highlighted_after, marked_after, melody_after, part_after, pins_after,
   pulses_after, render, says_after,
@@ -100,7 +100,6 @@ test "a passage is moved, pinned and freed, until typing drops its mark" {
 
 test "a divided figure is copied, repeated and moved to another pitch" {
   keys = repeats_keys
-  figure = "3p 4b 5s 3p 5s 4b 3p 5s"
   expect pulses_after(keys) == pulses_of("{figure} {figure} 5p 6b 7s 5p 7s 6b 5p 7s {figure}")
   expect part_after(keys, :polos)[32..47] == "5 6 . 5 . 6 5 ."
   expect part_after(keys, :sangsih)[32..47] == ". 6 7 . 7 6 . 7"

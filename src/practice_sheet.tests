@@ -1,7 +1,7 @@
 import file_details
 import system { FakeDisk }
 import ./notation
-import ./samples { pulses_of }
+import ./samples { figure, pulses_of }
 import ./score { Limits, Pulse }
 import ./sessions { screen_of }
 
@@ -10,8 +10,6 @@ with Fs, Disk, FileInfo, FileControl = FakeDisk.new()
 fn sheet_of(pulses: Str, allowed: Limits = Limits {}) -> Text {
   text_of(App.new(Score { pulses: pulses_of(pulses), limits: allowed }))
 }
-
-const figure = "3p 4b 5s 3p 5s 4b 3p 5s"
 
 test "a sheet has the limits and the screen's rows, without the pins" {
   expect sheet_of(figure) == samples.figure_sheet

@@ -22,6 +22,9 @@ pub fn rotated<T: Copy + Owned>(cycle: [T], offset: Size) -> List<T> {
   List.filled_by(cycle.size, at => cycle[(at + offset) % cycle.size])
 }
 
+// The figure 34535435, as `figure_keys` divides it.
+pub const figure = "3p 4b 5s 3p 5s 4b 3p 5s"
+
 // Practice sheets, as the composer wrote them out.
 pub const figure_sheet = """
   Two Players, One Melody: practice sheet
